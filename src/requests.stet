@@ -1,0 +1,164 @@
+// The requests that are in flight, and the splits that the switches remember for them.
+//
+// This module decides what may merge and what each reply is. It knows nothing about queues or time.
+// A core has at most one request in flight, so the core's number stands for its request everywhere.
+//
+// When two additions merge, the *keeper* goes on with their sum, and the *joiner* stays behind in
+// the switch. If memory then answers v, the keeper gets v, and the joiner gets v plus what the
+// keeper was adding before they met, as if it had come straight after it.
+import ./wiring { Core, Switch, max_lines, switch_limit }
+
+pub const memory_words = 1 << 16
+
+pub type Memory = [i32; memory_words]
+pub type Kind = load | store | add
+pub data Request { kind: Kind, address: u16, operand: i32 }
+
+// How many splits one switch can remember. With 0, nothing merges.
+pub type Room = Int where 0 <= it <= max_lines
+
+// Each step requires its phase, so a request that was served or answered twice would panic.
+type Phase = idle | outbound | merged | returning
+
+// What a switch remembers about a joiner. A keeper's splits form a stack, since its reply meets
+// them in the opposite order to its request.
+data Split { switch: Switch = 0, offset: i32 = 0, earlier_joiner: Core? = none }
+
+data Slot {
+  phase: Phase = :idle,
+  request: Request = Request { kind: :load, address: 0, operand: 0 },  // with its joiners added in
+  reply: i32 = 0,
+  last_joiner: Core? = none,
+  split: Split = Split {},  // only used while this request is merged into another
+}
+
+pub type Requests { room: Room, slots: [Slot; max_lines], splits_held: [u16; switch_limit] }
+  // No switch remembers more splits than it has room for.
+  claim every held in @splits_held { held <= @room }
+
+pub fn Requests.new(room: Room) -> Requests {
+  Requests { room, slots: [Slot {}; max_lines], splits_held: [0; switch_limit] }
+}
+
+pub fn Requests.address(self, core: Core) -> u16 { @slots[core].request.address }
+
+pub fn Requests.splits_in(self, switch: Switch) -> u16 { @splits_held[switch] }
+
+pub fn Requests.begin(edit self, core: Core, request: Request) {
+  require @slots[core].phase == :idle
+
+  @slots[core] = Slot { phase: :outbound, request }
+}
+
+// Whether this switch could merge this request, if it met a match.
+pub fn Requests.may_join(self, core: Core, switch: Switch) -> Bool {
+  @splits_held[switch] < @room and @slots[core].request.kind == :add
+}
+
+// Merges the joiner into the keeper if that's allowed, and otherwise changes nothing.
+pub fn Requests.merge(edit self, keeper: Core, joiner: Core, switch: Switch) -> Bool {
+  require keeper != joiner, @slots[keeper].phase == :outbound, @slots[joiner].phase == :outbound
+
+  spec first = (old @slots)[keeper].request
+  spec second = (old @slots)[joiner].request
+  claim result
+    == (first.kind == :add
+      and second.kind == :add
+      and first.address == second.address
+      and old @splits_held[switch] < @room)
+  claim if result { @splits_held[switch] == old @splits_held[switch] + 1 } else { self == old self }
+
+  kept = @slots[keeper].request
+  joining = @slots[joiner].request
+  if not (@may_join(joiner, switch) and kept.kind == :add and kept.address == joining.address) {
+    return false
+  }
+
+  @splits_held[switch] += 1
+  @slots[joiner].phase = :merged
+  @slots[joiner].split = Split {
+    switch,
+    offset: kept.operand,
+    earlier_joiner: @slots[keeper].last_joiner,
+  }
+
+  @slots[keeper].last_joiner = joiner
+  @slots[keeper].request.operand = kept.operand +% joining.operand
+  true
+}
+
+// Carries out a request. Whatever its kind, the reply is the word that was there before.
+pub fn Requests.serve(edit self, core: Core, edit memory: Memory) {
+  require @slots[core].phase == :outbound
+
+  edit slot = @slots[core]
+  edit word = memory[slot.request.address]
+  slot.phase = :returning
+  slot.reply = word
+  match slot.request.kind {
+    :load => {}
+    :store => word = slot.request.operand
+    :add => word = word +% slot.request.operand
+  }
+}
+
+// Returns the next joiner that this switch has to split from the keeper's reply.
+pub fn Requests.next_split(self, keeper: Core, switch: Switch) -> Core? {
+  joiner = try @slots[keeper].last_joiner
+  if @slots[joiner].split.switch == switch { joiner } else { none }
+}
+
+// Gives the keeper's last joiner a reply of its own, and frees its place in the switch.
+pub fn Requests.split(edit self, keeper: Core, joiner: Core) {
+  require @slots[keeper].phase == :returning, @slots[joiner].phase == :merged
+  require @slots[keeper].last_joiner == joiner
+
+  split = @slots[joiner].split
+  @splits_held[split.switch] -= 1
+  @slots[keeper].last_joiner = split.earlier_joiner
+  @slots[joiner].phase = :returning
+  @slots[joiner].reply = @slots[keeper].reply +% split.offset
+}
+
+// Ends a request, and returns its reply.
+pub fn Requests.finish(edit self, core: Core) -> i32 {
+  require @slots[core].phase == :returning, @slots[core].last_joiner is none
+
+  @slots[core].phase = :idle
+  @slots[core].reply
+}
+
+// The rest of this file is for the prover.
+data World { requests: Requests, memory: Memory }
+
+fn served_in_turn(take world: World, first: Core, second: Core) -> World {
+  world.requests.serve(first, edit world.memory)
+  world.requests.serve(second, edit world.memory)
+  world
+}
+
+fn served_together(take world: World, keeper: Core, joiner: Core, switch: Switch) -> World? {
+  if not world.requests.merge(keeper, joiner, switch) { return none }
+  world.requests.serve(keeper, edit world.memory)
+  world.requests.split(keeper, joiner)
+  world
+}
+
+// Merging two requests, serving their sum and splitting the reply gives the same replies and the
+// same memory as serving one and then the other. Either may already have joiners of its own.
+pub proof fn merging_is_invisible(
+  requests: Requests,
+  memory: Memory,
+  keeper: Core,
+  joiner: Core,
+  switch: Switch,
+) {
+  spec apart = served_in_turn(World { requests, memory }, keeper, joiner)
+  claim if served_together(World { requests, memory }, keeper, joiner, switch) is some(together) {
+    (every address in 0..memory_words { together.memory[address] == apart.memory[address] })
+      and every core in 0..max_lines {
+        together.requests.slots[core].reply == apart.requests.slots[core].reply
+          and together.requests.slots[core].last_joiner == apart.requests.slots[core].last_joiner
+      }
+  }
+}
