@@ -1,3 +1,7 @@
+import random
+import ./plain_network { PlainNetwork }
+import ./requests { Kind }
+
 fn addition(address: u16, operand: i32) -> Request { Request { kind: :add, address, operand } }
 
 fn design_for(cores: CoreCount, split_room: Room) -> Design {
@@ -69,4 +73,135 @@ test "cores that never let up can't starve another" {
   }
 
   expect replies.all(count => count >= 10)
+}
+
+// A request, with its reply and the cycles in which it was sent and answered.
+data Exchange { request: Request, reply: i32, sent: Int, answered: Int }
+data History { exchanges: List<Exchange>, memory: Map<u16, i32> }
+
+// Has each core send some requests at random times, to both the real network and the plain one.
+// Checks that they agree in every cycle, and that each request gets one reply at its own core.
+fn exchange(
+  design: Design,
+  requests_each: Int,
+  seed: u32,
+  make_request: fn(edit random.Rng) -> Request,
+) -> History {
+  var rng = random.new(seed), network = Network(design), plain = PlainNetwork(design)
+  var unsent = List.filled(design.cores, requests_each), pending = Map<Int, (Request, Int)>()
+  var exchanges = List<Exchange>()
+  pause = 1 + rng.below(6)
+  while exchanges.size < design.cores * requests_each {
+    for core in 0..design.cores {
+      if unsent[core] == 0 or pending.has(core) or rng.below(pause) != 0 { continue }
+      request = make_request(edit rng)
+      network.send(u8(core), request)
+      plain.send(core, request)
+      pending[core] = (request, network.now)
+      unsent[core] -= 1
+    }
+
+    var arrived = List<(Int, i32)>()
+    network.tick((core, reply) => arrived.push((core, reply)))
+    expect arrived == plain.tick()
+    for (core, reply) in arrived {
+      (request, sent) = pending.swap_remove(core) else panic("a reply that nobody asked for")
+      exchanges.push(Exchange { request, reply, sent, answered: network.now })
+    }
+
+    expect pending.all((_, (_, sent)) => network.now - sent < 100_000)
+  }
+
+  expect network.is_idle() and network.traffic() == plain.traffic()
+  expect plain.memory.all((address, word) => network.memory.value[address] == word)
+  History { exchanges, memory: plain.memory }
+}
+
+type Small = Int where 1 <= it <= 4
+type SmallRoom = Int where 0 <= it <= 3
+data Buffers { queue_size: Small, split_room: SmallRoom, memory_cycles: Small }
+
+fn Buffers.design(self, cores: CoreCount) -> Design {
+  Design { cores, queue_size: @queue_size, split_room: @split_room, memory_cycles: @memory_cycles }
+}
+
+// Words 0, 256 and 65,280 share a bank in every network.
+const addresses: List<u16> = [0, 0, 0, 0, 256, 65_280, 1, 6, 255]
+
+fn any_request(edit rng: random.Rng) -> Request {
+  kind = [Kind.add, :add, :add, :load, :store][rng.below(5)]
+  operand = [i32(0), 1, 1, -1, 7, i32.max_value(), i32.min_value()][rng.below(7)]
+  Request { kind, address: addresses[rng.below(addresses.size)], operand }
+}
+
+// Searches for a one-at-a-time order of one word's exchanges that gives their replies and the last
+// value, and in which none comes before another that was answered before it was sent.
+fn has_serial_order(left: [Exchange], word: i32, last: i32) -> Bool {
+  if left.is_empty() { return word == last }
+  for at, next in left {
+    if next.reply != word or left.any(other => other.answered <= next.sent) { continue }
+    after = match next.request.kind {
+      :load => word
+      :store => next.request.operand
+      :add => word +% next.request.operand
+    }
+
+    var rest = copy left
+    _ = rest.remove(at)
+    if has_serial_order(rest, after, last) { return true }
+  }
+
+  false
+}
+
+fn History.is_serial(self) -> Bool {
+  @memory.all((address, last) => {
+    has_serial_order(@exchanges.filter(each => each.request.address == address), 0, last)
+  })
+}
+
+test "the search refuses a repeated value, a lost addition and a reply from the future" {
+  first = Exchange { request: addition(0, 1), reply: 0, sent: 0, answered: 5 }
+  expect has_serial_order([Exchange { ..first, reply: 1 }, first], 0, 2)
+  expect not has_serial_order([first, first], 0, 2)
+  expect not has_serial_order([first, Exchange { ..first, reply: 1 }], 0, 1)
+  expect not has_serial_order(
+    [Exchange { ..first, reply: 1 }, Exchange { ..first, sent: 5, answered: 9 }],
+    0,
+    2,
+  )
+}
+
+type FewCores = Int where 1 <= it <= 6
+type SomeCores = Int where 1 <= it <= 40
+
+test "any mix of requests has a one-at-a-time order" (
+  cores: FewCores,
+  buffers: Buffers,
+  seed: u32,
+) {
+  expect exchange(buffers.design(cores), 2, seed, any_request).is_serial()
+}
+
+test "agrees with the plain network in every cycle" (
+  cores: SomeCores,
+  buffers: Buffers,
+  seed: u32,
+) {
+  _ = exchange(buffers.design(cores), 4, seed, any_request)
+}
+
+// Each addition is positive, so the search never has to go back.
+test "hundreds of cores' additions have a one-at-a-time order" {
+  (cores, queue_size, split_room) = each((256, 1, 1), (256, 4, 8), (200, 2, 0), (256, 256, 256))
+  history = exchange(
+    Design { cores, queue_size, split_room, memory_cycles: 2 },
+    3,
+    1,
+    (edit rng) => {
+      addition(addresses[rng.below(addresses.size)], i32(1 + rng.below(1000)))
+    },
+  )
+
+  expect history.is_serial()
 }
