@@ -1,0 +1,82 @@
+// One core: 16 registers of 32 bits, and an instruction each cycle. Its arithmetic wraps.
+import ./program { Instruction, Program, Register, register_count }
+import ./requests { Kind, Request }
+import ./wiring { Core, CoreCount }
+
+pub type Fault = divided_by_zero | bad_address(i32)
+
+// After `sent`, a core has to wait for `receive`. After a halt or a fault, it has stopped for good.
+pub type Outcome = ran | sent(Request) | halted(i32) | faulted(Fault)
+
+pub type Processor {
+  registers: [i32; register_count] = [0; register_count],
+  reply_register: Register = 0,
+  pub readonly position: Size = 0,  // of the next instruction, or the one at which it stopped
+}
+
+pub fn Processor.new() -> Processor { Processor {} }
+
+// r0 is always 0.
+fn Processor.write(edit self, register: Register, value: i32) {
+  @registers[register] = value
+  @registers[0] = 0
+}
+
+pub fn Processor.receive(edit self, reply: i32) { @write(@reply_register, reply) }
+
+pub inline fn Processor.step(edit self, code: Program, core: Core, cores: CoreCount) -> Outcome {
+  require @position < code.instructions.size
+  claim never panics
+  claim @position < code.instructions.size
+
+  Instruction { op, d, a, b, n } = code.instructions[@position]
+  left = @registers[a]
+  right = @registers[b]
+  value = right +% n
+  match op {
+    :halt => return :halted(value)
+    :set => @write(d, value)
+    :core => @write(d, core)
+    :cores => @write(d, i32(cores))
+    :add => @write(d, left +% value)
+    :subtract => @write(d, left -% value)
+    :multiply => @write(d, left *% value)
+    :divide | :remainder if value == 0 => return :faulted(:divided_by_zero)
+    :divide => @write(d, i32.wrap(Int(left) / Int(value)))
+    :remainder => @write(d, i32(Int(left) % Int(value)))
+    :bit_and => @write(d, left & value)
+    :bit_or => @write(d, left | value)
+    :bit_xor => @write(d, left ^ value)
+    :shift_left => @write(d, left <<% (value & 31))
+    :shift_right => @write(d, left >> (value & 31))
+    :jump => return @jump(n)
+    :jump_if_equal => if left == right { return @jump(n) }
+    :jump_if_unequal => if left != right { return @jump(n) }
+    :jump_if_less => if left < right { return @jump(n) }
+    :jump_if_at_least => if left >= right { return @jump(n) }
+    :load => return @access(:load, value, 0, d)
+    :store => return @access(:store, value, left, 0)
+    :fetch_and_add => return @access(:add, value, left, d)
+  }
+
+  @position += 1
+  :ran
+}
+
+inline fn Processor.jump(edit self, target: i32) -> Outcome {
+  @position = target
+  :ran
+}
+
+inline fn Processor.access(
+  edit self,
+  kind: Kind,
+  place: i32,
+  operand: i32,
+  reply_register: Register,
+) -> Outcome {
+  address = u16.of(place) else return :faulted(:bad_address(place))
+  @reply_register = reply_register
+  @position += 1
+  :sent(Request { kind, address, operand })
+}
