@@ -51,7 +51,7 @@ pub type Network {
   design: Design,
   layers: LayerCount,
   pub readonly now: Int = 0,
-  pub readonly memory: Box<Memory>,
+  memory: Box<Memory>,
   requests: Requests,
   paths: [Path; 2],
   in_flight: Int = 0,
@@ -210,3 +210,5 @@ pub fn Network.traffic(self) -> Traffic {
 
   Traffic { served: @served, delays: @delays, layers }
 }
+
+pub fn Network.into_memory(take self) -> Box<Memory> { take @memory }
