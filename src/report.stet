@@ -1,0 +1,165 @@
+// Runs a program with and without merging, and describes the two runs.
+import parallel
+import unicode { Align }
+import ./machine { Ending, Run }
+import ./network { Cycles, Delays, Design }
+import ./program { Program }
+import ./queues { Lengths }
+import ./requests { memory_words }
+import ./wiring
+
+const values_per_row = 8
+
+pub data Comparison { design: Design, merged: Run, unmerged: Run }
+
+pub fn compare(code: Program, design: Design, max_cycles: Cycles?) -> Comparison {
+  runs = parallel.map(
+    [design, Design { ..design, split_room: 0 }],
+    each => machine.run(code, each, max_cycles),
+  )
+  Comparison { design, merged: runs[0], unmerged: runs[1] }
+}
+
+// Returns a line for each run that didn't finish.
+pub fn Comparison.problems(self) -> List<Text> {
+  var lines = List<Text>()
+  if problem(@merged.ending) is some(why) { lines.push("with merging, {why}") }
+  if problem(@unmerged.ending) is some(why) { lines.push("without merging, {why}") }
+  lines
+}
+
+fn problem(ending: Ending) -> Text? {
+  match ending {
+    :all_halted => none
+    :out_of_cycles => "some cores hadn't halted at the cycle limit"
+    :faulted(at) => {
+      what = match at.fault {
+        :divided_by_zero => "divided by 0"
+        :bad_address(address) => "used address {address}, outside 0 to {memory_words - 1}"
+      }
+
+      "core {at.core} at instruction {at.position} {what}"
+    }
+  }
+}
+
+pub fn Comparison.text(self) -> Text {
+  sections = [
+    describe_design(@design),
+    describe_run("With merging", @merged),
+    describe_run("Without merging", @unmerged),
+    summary(@merged, @unmerged),
+  ]
+
+  sections.join("\n")
+}
+
+fn describe_design(design: Design) -> Text {
+  layers = wiring.layers_for(design.cores)
+  parts = [
+    design.cores.with_noun("core", "cores"),
+    layers.with_noun("layer", "layers"),
+    "queues of {design.queue_size}",
+    "room for {design.split_room.with_noun("split", "splits")}",
+    "{design.memory_cycles.with_noun("cycle", "cycles")} at a bank",
+  ]
+
+  "{parts.join(", ")}\n"
+}
+
+fn describe_run(title: Str, run: Run) -> Text {
+  stopped = if problem(run.ending) is some(why) { "Stopped: {why}\n" } else { "" }
+  "== {title} ==\n{stopped}{results_table(run.results)}\n{memory_table(run.memory.value)}\n{layers_table(run)}"
+}
+
+fn results_table(results: [i32?]) -> Text {
+  var rows = List<List<Text>>()
+  for first in 0..results.size by values_per_row {
+    cells = results[first..].first_items(values_per_row)
+      .map(result => if result is some(n) { "{n}" } else { "-" })
+    rows.push([span("core", first, cells.size)] + cells)
+  }
+
+  format_rows(rows)
+}
+
+// Leaves out the rows that are all 0.
+fn memory_table(memory: [i32]) -> Text {
+  var rows = List<List<Text>>()
+  for first in 0..memory.size by values_per_row {
+    words = memory[first..].first_items(values_per_row)
+    if words.any(word => word != 0) {
+      rows.push([span("word", first, words.size)] + words.map(word => "{word}"))
+    }
+  }
+
+  if rows.is_empty() { "every word is 0\n" } else { format_rows(rows) }
+}
+
+fn span(noun: Str, first: Int, count: Int) -> Text {
+  if count == 1 { "{noun} {first}:" } else { "{noun}s {first}-{first + count - 1}:" }
+}
+
+fn layers_table(run: Run) -> Text {
+  var rows: List<List<Text>> = [
+    ["", "", "most", "to memory:", "", "", "to cores:"],
+    [
+      "layer", "merges", "splits", "mean queue", "busiest", "longest", "mean queue", "busiest",
+      "longest",
+    ],
+  ]
+
+  queues = 1 << run.traffic.layers.size
+  for index, layer in run.traffic.layers {
+    rows.push(
+      ["{index}", layer.merges.with_commas(), "{layer.most_splits}"]
+        + length_cells(layer.to_memory, queues, run.cycles)
+        + length_cells(layer.to_cores, queues, run.cycles)
+    )
+  }
+
+  format_rows(rows)
+}
+
+fn length_cells(lengths: Lengths, queues: Int, cycles: Int) -> List<Text> {
+  [ratio(lengths.total, queues * cycles), ratio(lengths.busiest_total, cycles), "{lengths.longest}"]
+}
+
+fn summary(merged: Run, unmerged: Run) -> Text {
+  labels = [
+    "", "cycles", "instructions", "requests", "  merged", "  served by memory", "shortest delay",
+    "mean delay", "longest delay",
+  ]
+  left = ["merging"] + totals(merged)
+  right = ["no merging"] + totals(unmerged)
+  var text = "== Summary ==\n"
+    + format_rows(List.filled_by(labels.size, i => [labels[i], left[i], right[i]]))
+  if merged.ending == :all_halted and unmerged.ending == :all_halted {
+    text.add("\nSpeedup from merging: {ratio(unmerged.cycles, merged.cycles)}\n")
+  }
+
+  text
+}
+
+fn totals(run: Run) -> List<Text> {
+  merges = run.traffic.layers.sum(layer => layer.merges)
+  counts = [run.cycles, run.instructions, run.traffic.delays.count, merges, run.traffic.served]
+  counts.map(count => count.with_commas()) + delay_cells(run.traffic.delays)
+}
+
+fn delay_cells(delays: Delays) -> List<Text> {
+  if delays.count == 0 { return ["-", "-", "-"] }
+  [delays.shortest.with_commas(), ratio(delays.total, delays.count), delays.longest.with_commas()]
+}
+
+fn ratio(above: Int, below: Int) -> Text { (F64(above) / F64(below)).to_fixed(2).with_commas() }
+
+// Puts the first column on the left, and lines up the others as numbers.
+fn format_rows(rows: [List<Text>]) -> Text {
+  columns = rows.map(row => row.size).max() else 0
+  unicode.format_table(rows, List.filled_by(columns, i => if i == 0 {
+    Align.left
+  } else {
+    Align.right
+  }))
+}
