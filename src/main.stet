@@ -1,6 +1,7 @@
 // The combnet command. Only this module reads or writes anything.
 import cli
 import io
+import ./assembler
 import ./network { Cycles, Design }
 import ./program
 import ./queues { Capacity }
@@ -11,6 +12,11 @@ import ./wiring { CoreCount }
 // Emulates many cores whose fetch-and-add requests merge on their way to memory.
 type Command =
   | run(program: cli.FileOrDash, RunOptions)  // run a byte program with and without merging
+  | assemble(source: cli.FileOrDash, AssembleOptions)  // turn assembly text into a byte program
+
+data AssembleOptions {
+  out: cli.File?,  // where to save it, in place of standard output
+}
 
 data RunOptions {
   cores: CoreCount = 16,      // how many cores run the program
@@ -21,24 +27,29 @@ data RunOptions {
 }
 
 Command is cli.Cli
+AssembleOptions is cli.Cli { out as "-o --out" }
 RunOptions is cli.Cli { cores as "-n --cores" }
 
-table Exit    | code: u8 {
-  bad_program | 1
-  unreadable  | 2
-  output_lost | 3
+table Exit     | code: u8 {
+  bad_program  | 1
+  bad_argument | 2
+  output_lost  | 3
 }
 
 data Failure { exit: Exit, messages: List<Text> }
 
-fn read(file: cli.FileOrDash) -> List<u8> {
-  io.reader_or_stdin(file.path()).read_all() catch e {
-    fail Failure { exit: :unreadable, messages: ["{e}"] }
+// Each command passes on an io.Error for a file that it can't open or read.
+fn execute(command: Command) {
+  match command {
+    :run(file, options) => run(file.path(), options)
+    :assemble(file, options) => assemble(file.path(), options.out?.path())
+  } catch io.Error(e) {
+    fail Failure { exit: :bad_argument, messages: ["{e}"] }
   }
 }
 
-fn run(file: cli.FileOrDash, options: RunOptions) {
-  bytes = read(file)
+fn run(file: Path?, options: RunOptions) {
+  bytes = io.reader_or_stdin(file).read_all()
   code = program.decode(bytes) catch e {
     fail Failure {
       exit: :bad_program,
@@ -57,11 +68,24 @@ fn run(file: cli.FileOrDash, options: RunOptions) {
   if not problems.is_empty() { fail Failure { exit: :bad_program, messages: problems } }
 }
 
+fn assemble(file: Path?, out: Path?) {
+  if file is some(input) and out is some(output) and io.is_same_file(input, output) {
+    fail Failure { exit: :bad_argument, messages: ["--out is the source file"] }
+  }
+
+  source = io.reader_or_stdin(file).read_all().utf8_lossy()
+  code = assembler.assemble(source) catch e {
+    fail Failure { exit: :bad_program, messages: ["line {e.line}: {e.message}"] }
+  }
+
+  io.save_or_print(out, add => add(code.encode())) catch e {
+    fail Failure { exit: :output_lost, messages: ["{e}"] }
+  }
+}
+
 fn main() -> u8 {
   command = cli.read<Command>("combnet") catch e { return cli.report(e) }
-  match command {
-    :run(file, options) => run(file, options)
-  } catch failure {
+  execute(command) catch failure {
     for message in failure.messages { io.print_error("combnet: {message}") }
     return failure.exit.code
   }

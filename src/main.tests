@@ -130,3 +130,16 @@ test "a reader that goes away ends the tool with 141" with scenarios {
     expect process.wait_for_exit(1m) == 141
   })
 }
+
+test "assemble saves the bytes, and leaves files alone if it can't" with scenarios {
+  with_program(take_a_number, () => {
+    write_file("a.asm", "set r1, 1\nfaa r2, [9], r1\nhalt r2\n")
+    expect run_command("assemble a.asm -o out") == CommandResult {}
+    expect run_command("assemble - -o out", input: "halt 0\nfly")
+      == CommandResult { exit_code: 1, stderr: "combnet: line 2: there's no instruction 'fly'\n" }
+    expect scenarios.read_file_bytes("out") == scenarios.read_file_bytes("in")
+    expect run_command("assemble a.asm -o ./a.asm")
+      == CommandResult { exit_code: 2, stderr: "combnet: --out is the source file\n" }
+    expect run_command("assemble a.asm -o nowhere/out").exit_code == 3
+  })
+}
