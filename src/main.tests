@@ -143,3 +143,26 @@ test "assemble saves the bytes, and leaves files alone if it can't" with scenari
     expect run_command("assemble a.asm -o nowhere/out").exit_code == 3
   })
 }
+
+const examples = embed "../examples/"
+
+// Assembles an example, and returns the report of its run.
+fn run_example(name: Str, options: Str) -> Text {
+  (_, source) = examples.first_where(((file, _)) => file == name) else panic("no such example")
+  write_file("source", source)
+  expect run_command("assemble source -o example") == CommandResult {}
+  result = run_command("run example {options}")
+  expect result.exit_code == 0
+  result.stdout
+}
+
+test "each example leaves the right words, with and without merging" with scenarios {
+  (name, words) = each(
+    ("counter.asm", "words 0-7:  3700  0  0"),
+    ("private.asm", "words 32-39:  100  100  100  100  100    0"),
+    ("barrier.asm", "words 0-7:  370  0  0"),
+    ("primes.asm", "words 0-7:  10035  1229  0"),
+  )
+
+  with_program(take_a_number, () => { expect run_example(name, "-n 37").count(words) == 2 })
+}
