@@ -15,6 +15,12 @@ pub fn LineSet.has(self, line: Line) -> Bool { @words[line / 64] & bit(line) != 
 
 pub fn LineSet.is_empty(self) -> Bool { @words.all(word => word == 0) }
 
+pub fn LineSet.without(self, other: LineSet) -> LineSet {
+  var words = @words
+  for index, word in other.words { words[index] &= ~word }
+  LineSet { words }
+}
+
 // Visits the members in rising order.
 pub inline fn LineSet.each(self, visit: fn(Line)) {
   for index, word in @words {

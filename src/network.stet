@@ -54,6 +54,9 @@ pub type Network {
   memory: Box<Memory>,
   requests: Requests,
   paths: [Path; 2],
+  // In each layer, the inputs whose request found no way on. They aren't tried again until their
+  // switch has a free place in a queue or for a split. In a jam, that's nearly all of them.
+  stalled: [LineSet; max_layers] = [LineSet(); max_layers],
   in_flight: Int = 0,
   sent_at: [Int; max_lines] = [0; max_lines],
   bank_started_at: [Int; max_lines] = [0; max_lines],
@@ -118,7 +121,7 @@ fn Network.run_banks(edit self) {
   wanted.each(bank => {
     if @row(:to_cores, @layers).has_room(bank)
         and @row(:to_memory, @layers).first(bank) is some(core) {
-      @row(:to_memory, @layers).drop_first(bank, @now)
+      @dequeue_request(@layers, bank)
       @requests.serve(core, edit @memory.value)
       @row(:to_cores, @layers).push(bank, core, @now)
       @bank_started_at[bank] = @now
@@ -128,7 +131,11 @@ fn Network.run_banks(edit self) {
 }
 
 inline fn Network.run_layer(edit self, direction: Direction, layer: Layer) {
-  waiting = @row(direction, if direction == :to_memory { layer } else { layer + 1 }).occupied
+  waiting = match direction {
+    :to_memory => @row(:to_memory, layer).occupied.without(@stalled[layer])
+    :to_cores => @row(:to_cores, layer + 1).occupied
+  }
+
   waiting.each(line => {
     other = wiring.partner(line, layer)
     if line < other or not waiting.has(other) { @run_switch(direction, layer, line) }
@@ -169,11 +176,22 @@ inline fn Network.pass_request(edit self, layer: Layer, line: Line) -> Bool {
   } else if output.has_room(exit) {
     output.push(exit, core, @now)
   } else {
+    @stalled[layer].add(line)
     return false
   }
 
-  @row(:to_memory, layer).drop_first(line, @now)
+  @dequeue_request(layer, line)
   true
+}
+
+inline fn Network.dequeue_request(edit self, row: Int, line: Line) {
+  if row > 0 and not @row(:to_memory, row).has_room(line) { @wake_switch(row - 1, line) }
+  @row(:to_memory, row).drop_first(line, @now)
+}
+
+inline fn Network.wake_switch(edit self, layer: Layer, line: Line) {
+  @stalled[layer].remove(line)
+  @stalled[layer].remove(wiring.partner(line, layer))
 }
 
 // A reply stays on its input until this switch has split off all of its joiners.
@@ -184,6 +202,7 @@ inline fn Network.pass_reply(edit self, layer: Layer, line: Line) -> Bool {
   while @requests.next_split(keeper, wiring.switch_at(line, layer)) is some(joiner) {
     if not @queue_reply(layer, line, joiner) { return false }
     @requests.split(keeper, joiner)
+    @wake_switch(layer, line)
   }
 
   if not @queue_reply(layer, line, keeper) { return false }
