@@ -91,6 +91,20 @@ pub fn Requests.merge(edit self, keeper: Core, joiner: Core, switch: Switch) -> 
 pub fn Requests.serve(edit self, core: Core, edit memory: Memory) {
   require @slots[core].phase == :outbound
 
+  spec request = (old @slots)[core].request
+  spec before = (old memory)[request.address]
+  claim @slots[core].reply == before
+  claim if request.kind == :add {
+    memory[request.address] == i32.wrap(Int(before) + request.operand)
+  }
+
+  claim if request.kind == :store { memory[request.address] == request.operand }
+  claim every address in 0..memory_words {
+    if address != request.address or request.kind == :load {
+      memory[address] == (old memory)[address]
+    }
+  }
+
   edit slot = @slots[core]
   edit word = memory[slot.request.address]
   slot.phase = :returning
@@ -131,21 +145,33 @@ pub fn Requests.finish(edit self, core: Core) -> i32 {
 // The rest of this file is for the prover.
 data World { requests: Requests, memory: Memory }
 
+fn Requests.are_outbound(self, first: Core, second: Core) -> Bool {
+  first != second and @slots[first].phase == :outbound and @slots[second].phase == :outbound
+}
+
 fn served_in_turn(take world: World, first: Core, second: Core) -> World {
+  require world.requests.are_outbound(first, second)
+  claim never panics
+
   world.requests.serve(first, edit world.memory)
   world.requests.serve(second, edit world.memory)
   world
 }
 
+// Returns none if the switch refuses to merge them.
 fn served_together(take world: World, keeper: Core, joiner: Core, switch: Switch) -> World? {
+  require world.requests.are_outbound(keeper, joiner)
+  claim never panics
+
   if not world.requests.merge(keeper, joiner, switch) { return none }
   world.requests.serve(keeper, edit world.memory)
-  world.requests.split(keeper, joiner)
+  world.requests.split(keeper, world.requests.next_split(keeper, switch) else never)
   world
 }
 
 // Merging two requests, serving their sum and splitting the reply gives the same replies and the
-// same memory as serving one and then the other. Either may already have joiners of its own.
+// same memory as serving one and then the other, and gives the switch its room back. Either request
+// may already have joiners of its own.
 pub proof fn merging_is_invisible(
   requests: Requests,
   memory: Memory,
@@ -153,11 +179,17 @@ pub proof fn merging_is_invisible(
   joiner: Core,
   switch: Switch,
 ) {
+  require requests.are_outbound(keeper, joiner)
+
   spec apart = served_in_turn(World { requests, memory }, keeper, joiner)
   claim if served_together(World { requests, memory }, keeper, joiner, switch) is some(together) {
     (every address in 0..memory_words { together.memory[address] == apart.memory[address] })
+      and (every each in 0..switch_limit {
+        together.requests.splits_held[each] == requests.splits_held[each]
+      })
       and every core in 0..max_lines {
         together.requests.slots[core].reply == apart.requests.slots[core].reply
+          and together.requests.slots[core].phase == apart.requests.slots[core].phase
           and together.requests.slots[core].last_joiner == apart.requests.slots[core].last_joiner
       }
   }
