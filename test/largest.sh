@@ -1,0 +1,40 @@
+#!/bin/sh
+# Runs the built program, $PROGRAM, at its largest: 256 cores, all of memory and a long program.
+set -eu
+
+# Checks that both runs' parts of the file report have a line that matches.
+expect_twice() {
+  [ "$(grep -cE -- "$1" report)" = 2 ] || { echo "expected '$1' twice"; tail -12 report; exit 1; }
+}
+
+# A million additions to one word, with the smallest buffers and the largest.
+"$PROGRAM" assemble - -o hot <<END
+        set r1, 1
+again:  faa r3, [0], r1
+        add r2, r2, 1
+        sub r4, r2, 4000
+        jne r4, r0, again
+        halt 0
+END
+for size in 1 256; do
+  "$PROGRAM" run hot --cores 256 --queue-size $size --split-room $size > report
+  expect_twice '^words 0-7: +1024000 +0 '
+done
+
+# Each core adds its number to every 16th word, so each word gets 16 additions.
+"$PROGRAM" assemble - -o sweep <<END
+        core r1
+        and r2, r1, 15
+        set r3, 65536
+again:  faa r0, [r2], r1
+        add r2, r2, 16
+        jlt r2, r3, again
+        halt 0
+END
+"$PROGRAM" run sweep --cores 256 > report
+[ "$(grep -cE '^words [0-9-]+: +(1920 +1936 .* 2032|2048 +2064 .* 2160)$' report)" = 16384 ]
+
+# 200,000 instructions, each with a label.
+awk 'BEGIN { for (i = 0; i < 200000; i++) print "line" i ": add r1, r1, 1"; print "halt r1" }' > long.asm
+"$PROGRAM" assemble long.asm | "$PROGRAM" run - --cores 256 > report
+expect_twice '^cores 248-255:( +200000){8}$'
