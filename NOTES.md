@@ -18,3 +18,18 @@ SPEC.md is a brief, so these were decided here.
 5. The lengths and delays in the report are those that the machine really had, and the same program
    and options always give the same report.
 6. No program, however damaged, crashes the emulator. It's refused, or its fault is reported.
+
+## Other rules
+- Each switch has one room for splits, which its two outputs share.
+- An addition merges with the match that's nearest the front of the queue, even if the queue is full.
+  A request that a bank has begun to serve can't be joined.
+- A switch can pass a message from each input in one cycle. One input goes first until it has passed
+  one, and then the other does. The lower line starts.
+- A switch splits off as many replies in a cycle as its queues have room for, latest joiner first.
+- A bank starts its next request only once its last reply has left.
+- A fault stops every core at the end of that cycle, and the lowest faulting core is reported.
+- After a fault or the cycle limit, the requests in flight are still answered, and those cycles
+  count. The report is printed, with no speedup.
+- Instructions are numbered from 0 in messages, and lines of assembly from 1.
+- In assembly, a number may be from -2^31 to 2^32 - 1, and a constant can only use names above it.
+- `assemble` refuses to overwrite its source, and leaves its output file alone if it finds a mistake.
