@@ -95,7 +95,8 @@ twice, and none finishes before its joiners have been split off. A run only ends
 has its reply.
 
 Only tested:
-- The replies of a whole run have a one-at-a-time order, which a search finds, for up to 256 cores.
+- The replies of a whole run have a one-at-a-time order, which a search finds: for additions on up
+  to 256 cores, and mixed with loads and stores on up to 6.
 - Every request is answered in the end, even while other cores never let up.
 - Every reply, its cycle and the traffic figures agree with a plain second version of the network.
 - What each instruction computes, the assembler, and the report's text.
