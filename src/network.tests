@@ -75,6 +75,58 @@ test "cores that never let up can't starve another" {
   expect replies.all(count => count >= 10)
 }
 
+type Jam = additions | loads | one_bank | mixed
+
+fn Jam.request(self, core: Core, edit rng: random.Rng) -> Request {
+  match self {
+    :additions => addition(0, 1)
+    :loads => Request { kind: :load, address: 0, operand: 0 }
+    :one_bank => addition(u16(core % 7) * 256, 1)
+    :mixed => any_request(edit rng)
+  }
+}
+
+// Each core sends again as soon as it's answered. Returns the longest that any request waited,
+// counting those that are still in flight at the end.
+fn longest_wait(design: Design, jam: Jam, cycles: Int, seed: u32) -> Int {
+  var rng = random.new(seed), network = Network(design), longest = 0
+  var sent_at = List.filled(design.cores, 0)
+  var ready = List.filled_by(design.cores, core => u8(core))
+  for now in 0..cycles {
+    for core in ready {
+      longest = max(longest, now - sent_at[core])
+      sent_at[core] = now
+      network.send(core, jam.request(core, edit rng))
+    }
+
+    ready.clear()
+    network.tick((core, _) => ready.push(core))
+  }
+
+  max(longest, cycles - (sent_at.min() else never))
+}
+
+// A fair switch gives each input half of its output. So in a jam at one bank, a queue that's k
+// layers from the bank moves once for every 2^k requests that are served. Adding those up, a
+// request waits for at most (queue_size + 1) * lines others, apart from crossing the network and
+// back.
+fn fair_wait(design: Design) -> Int {
+  layers = wiring.layers_for(design.cores)
+  (design.queue_size + 1) * (1 << layers) * design.memory_cycles + 2 * layers + 1
+}
+
+test "no kind of jam starves a core" (cores: SomeCores, buffers: Buffers, jam: Jam, seed: u32) {
+  design = buffers.design(cores)
+  expect longest_wait(design, jam, 3 * fair_wait(design), seed) <= fair_wait(design)
+}
+
+test "no kind of jam starves one of hundreds of cores" {
+  jam = each(Jam.all)
+  (cores, queue_size, split_room) = each((256, 1, 1), (256, 2, 8), (129, 1, 0))
+  design = Design { cores, queue_size, split_room, memory_cycles: 2 }
+  expect longest_wait(design, jam, 2 * fair_wait(design), 1) <= fair_wait(design)
+}
+
 // A request, with its reply and the cycles in which it was sent and answered.
 data Exchange { request: Request, reply: i32, sent: Int, answered: Int }
 data History { exchanges: List<Exchange>, memory: Map<u16, i32> }
@@ -138,20 +190,25 @@ fn any_request(edit rng: random.Rng) -> Request {
 // value, and in which none comes before another that was answered before it was sent.
 fn has_serial_order(left: [Exchange], word: i32, last: i32) -> Bool {
   if left.is_empty() { return word == last }
-  for at, next in left {
-    if next.reply != word or left.any(other => other.answered <= next.sent) { continue }
-    after = match next.request.kind {
-      :load => word
-      :store => next.request.operand
-      :add => word +% next.request.operand
-    }
+  ready = List.filled_by(left.size, at => at).filter(at => {
+    left[at].reply == word and left.all(other => other.answered > left[at].sent)
+  })
 
+  // One that leaves the word alone is in nobody's way, so there's no need to try it later too.
+  harmless = ready.filter(at => left[at].word_after() == word).first_items(1)
+  (if harmless.is_empty() { ready[..] } else { harmless }).any(at => {
     var rest = copy left
     _ = rest.remove(at)
-    if has_serial_order(rest, after, last) { return true }
-  }
+    has_serial_order(rest, left[at].word_after(), last)
+  })
+}
 
-  false
+fn Exchange.word_after(self) -> i32 {
+  match @request.kind {
+    :load => @reply
+    :store => @request.operand
+    :add => @reply +% @request.operand
+  }
 }
 
 fn History.is_serial(self) -> Bool {
@@ -169,6 +226,17 @@ test "the search refuses a repeated value, a lost addition and a reply from the 
     [Exchange { ..first, reply: 1 }, Exchange { ..first, sent: 5, answered: 9 }],
     0,
     2,
+  )
+}
+
+test "the search refuses a stale load" {
+  load = Request { kind: :load, address: 0, operand: 0 }
+  first = Exchange { request: addition(0, 1), reply: 0, sent: 0, answered: 5 }
+  expect has_serial_order([first, Exchange { request: load, reply: 0, sent: 4, answered: 9 }], 0, 1)
+  expect not has_serial_order(
+    [first, Exchange { request: load, reply: 0, sent: 5, answered: 9 }],
+    0,
+    1,
   )
 }
 
@@ -204,4 +272,24 @@ test "hundreds of cores' additions have a one-at-a-time order" {
   )
 
   expect history.is_serial()
+}
+
+// With operands from all over the range, a word seldom has the same value twice, so the search
+// seldom has to go back.
+fn any_wide_request(edit rng: random.Rng) -> Request {
+  Request { ..any_request(edit rng), operand: i32.wrap(rng.below(1 << 32)) }
+}
+
+test "dozens of cores' loads, stores and additions have a one-at-a-time order" (
+  cores: SomeCores,
+  buffers: Buffers,
+  seed: u32,
+) {
+  expect exchange(buffers.design(cores), 8, seed, any_wide_request).is_serial()
+}
+
+test "hundreds of cores' loads, stores and additions have a one-at-a-time order" {
+  (cores, queue_size, split_room) = each((256, 1, 1), (256, 4, 8), (129, 2, 2), (256, 256, 256))
+  design = Design { cores, queue_size, split_room, memory_cycles: 2 }
+  expect exchange(design, 4, 1, any_wide_request).is_serial()
 }
