@@ -18,23 +18,64 @@ pub data Request { kind: Kind, address: u16, operand: i32 }
 pub type Room = Int where 0 <= it <= max_lines
 
 // Each step requires its phase, so a request that was served or answered twice would panic.
-type Phase = idle | outbound | merged | returning
+pub type Phase = idle | outbound | merged | returning
 
 // What a switch remembers about a joiner. A keeper's splits form a stack, since its reply meets
 // them in the opposite order to its request.
-data Split { switch: Switch = 0, offset: i32 = 0, earlier_joiner: Core? = none }
+data Split {
+  switch: Switch = 0,
+  offset: i32 = 0,
+  earlier_joiner: Core? = none,
+  link: ProofOnly<Link> = proof_only(Link { keeper: 0, depth: 0 }),
+}
+
+// Whose stack a split is in, and how many are below it.
+spec data Link { keeper: Core, depth: Int }
 
 data Slot {
   phase: Phase = :idle,
   request: Request = Request { kind: :load, address: 0, operand: 0 },  // with its joiners added in
   reply: i32 = 0,
   last_joiner: Core? = none,
+  joiners: ProofOnly<List<Core>> = proof_only([]),  // the whole stack, from the bottom
   split: Split = Split {},  // only used while this request is merged into another
 }
 
 pub type Requests { room: Room, slots: [Slot; max_lines], splits_held: [u16; switch_limit] }
   // No switch remembers more splits than it has room for.
   claim every held in @splits_held { held <= @room }
+  // A switch's count is the number of requests that are really waiting in it.
+  claim every switch: Switch {
+    @splits_held[switch] == @slots.count(slot => slot.waits_in(switch))
+  }
+  // Each of those is in one keeper's stack, and the stacks hold nothing else.
+  claim every joiner: Core { is_stacked(@slots, joiner) }
+  claim every keeper: Core { has_whole_stack(@slots, keeper) }
+
+spec fn Slot.waits_in(self, switch: Switch) -> Bool {
+  @phase == :merged and @split.switch == switch
+}
+
+spec fn is_stacked(slots: [Slot; max_lines], joiner: Core) -> Bool {
+  link = slots[joiner].split.link
+  stack = slots[link.keeper].joiners
+  if slots[joiner].phase == :merged {
+    0 <= link.depth < stack.size and stack[link.depth] == joiner
+  } else {
+    true
+  }
+}
+
+spec fn has_whole_stack(slots: [Slot; max_lines], keeper: Core) -> Bool {
+  stack = slots[keeper].joiners
+  slots[keeper].last_joiner == stack.last()
+    and (slots[keeper].phase != :idle or stack.size == 0)
+    and every depth, joiner in stack {
+      slots[joiner].phase == :merged
+        and slots[joiner].split.link == Link { keeper, depth }
+        and slots[joiner].split.earlier_joiner == stack[..depth].last()
+    }
+}
 
 pub fn Requests.new(room: Room) -> Requests {
   Requests { room, slots: [Slot {}; max_lines], splits_held: [0; switch_limit] }
@@ -80,8 +121,10 @@ pub fn Requests.merge(edit self, keeper: Core, joiner: Core, switch: Switch) -> 
     switch,
     offset: kept.operand,
     earlier_joiner: @slots[keeper].last_joiner,
+    link: proof_only(Link { keeper, depth: @slots[keeper].joiners.size }),
   }
 
+  @slots[keeper].joiners = proof_only(@slots[keeper].joiners + [joiner])
   @slots[keeper].last_joiner = joiner
   @slots[keeper].request.operand = kept.operand +% joining.operand
   true
@@ -126,10 +169,12 @@ pub fn Requests.next_split(self, keeper: Core, switch: Switch) -> Core? {
 pub fn Requests.split(edit self, keeper: Core, joiner: Core) {
   require @slots[keeper].phase == :returning, @slots[joiner].phase == :merged
   require @slots[keeper].last_joiner == joiner
+  claim never panics
 
   split = @slots[joiner].split
   @splits_held[split.switch] -= 1
   @slots[keeper].last_joiner = split.earlier_joiner
+  @slots[keeper].joiners = proof_only(@slots[keeper].joiners[..split.link.depth])
   @slots[joiner].phase = :returning
   @slots[joiner].reply = @slots[keeper].reply +% split.offset
 }
