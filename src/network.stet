@@ -8,7 +8,7 @@
 // can take a place that was freed in the same cycle.
 import ./line_set { LineSet }
 import ./queues { Capacity, Lengths, Row }
-import ./requests { Memory, Request, Requests, Room, memory_words }
+import ./requests { Memory, Request, Requests, Room }
 import ./wiring { Core, CoreCount, Layer, LayerCount, Line, max_layers, max_lines }
 
 pub type Cycles = Int where it >= 1
@@ -51,7 +51,6 @@ pub type Network {
   design: Design,
   layers: LayerCount,
   pub readonly now: Int = 0,
-  memory: Box<Memory>,
   requests: Requests,
   paths: [Path; 2],
   // In each layer, the inputs whose request found no way on. They aren't tried again until their
@@ -71,7 +70,6 @@ pub fn Network.new(design: Design) -> Network {
   Network {
     design,
     layers,
-    memory: Box.of([0; memory_words]),
     requests: Requests(design.split_room),
     paths: [Path(design.queue_size, first_row: 0), Path(design.queue_size, first_row: layers)],
   }
@@ -122,7 +120,7 @@ fn Network.run_banks(edit self) {
     if @row(:to_cores, @layers).has_room(bank)
         and @row(:to_memory, @layers).first(bank) is some(core) {
       @dequeue_request(@layers, bank)
-      @requests.serve(core, edit @memory.value)
+      @requests.serve(core)
       @row(:to_cores, @layers).push(bank, core, @now)
       @bank_started_at[bank] = @now
       @served += 1
@@ -230,4 +228,4 @@ pub fn Network.traffic(self) -> Traffic {
   Traffic { served: @served, delays: @delays, layers }
 }
 
-pub fn Network.into_memory(take self) -> Box<Memory> { take @memory }
+pub fn Network.into_memory(take self) -> Box<Memory> { (take @requests).into_memory() }

@@ -31,7 +31,7 @@ test "256 additions that start together reach memory as one" {
   var network = Network(design_for(256, 1))
   replies = network.burst([addition(77, 1); 256])
   traffic = network.traffic()
-  expect replies == List.filled_by(256, i => i32(i)) and network.memory.value[77] == 256
+  expect replies == List.filled_by(256, i => i32(i)) and network.into_memory().value[77] == 256
   expect traffic.served == 1 and traffic.delays.longest == 19
   expect traffic.layers.map(layer => layer.merges) == [128, 64, 32, 16, 8, 4, 2, 1]
 }
@@ -165,7 +165,8 @@ fn exchange(
   }
 
   expect network.is_idle() and network.traffic() == plain.traffic()
-  expect plain.memory.all((address, word) => network.memory.value[address] == word)
+  memory = network.into_memory()
+  expect plain.memory.all((address, word) => memory.value[address] == word)
   History { exchanges, memory: plain.memory }
 }
 

@@ -6,6 +6,9 @@
 // When two additions merge, the *keeper* goes on with their sum, and the *joiner* stays behind in
 // the switch. If memory then answers v, the keeper gets v, and the joiner gets v plus what the
 // keeper was adding before they met, as if it had come straight after it.
+part proofs/requests
+
+import ./serial { Turn }
 import ./wiring { Core, Switch, max_lines, switch_limit }
 
 pub const memory_words = 1 << 16
@@ -13,6 +16,8 @@ pub const memory_words = 1 << 16
 pub type Memory = [i32; memory_words]
 pub type Kind = load | store | add
 pub data Request { kind: Kind, address: u16, operand: i32 }
+
+const no_request = Request { kind: :load, address: 0, operand: 0 }
 
 // How many splits one switch can remember. With 0, nothing merges.
 pub type Room = Int where 0 <= it <= max_lines
@@ -29,19 +34,33 @@ data Split {
   link: ProofOnly<Link> = proof_only(Link { keeper: 0, depth: 0 }),
 }
 
-// Whose stack a split is in, and how many are below it.
-spec data Link { keeper: Core, depth: Int }
-
 data Slot {
   phase: Phase = :idle,
-  request: Request = Request { kind: :load, address: 0, operand: 0 },  // with its joiners added in
+  request: Request = no_request,  // with its joiners added in
   reply: i32 = 0,
   last_joiner: Core? = none,
   joiners: ProofOnly<List<Core>> = proof_only([]),  // the whole stack, from the bottom
   split: Split = Split {},  // only used while this request is merged into another
+  asked: ProofOnly<Asked> = proof_only(Asked { request: no_request, since: 0 }),
+  party: ProofOnly<List<Turn>> = proof_only([]),  // only used while this request is outbound
 }
 
-pub type Requests { room: Room, slots: [Slot; max_lines], splits_held: [u16; switch_limit] }
+// A request as its core sent it, and how many turns had been taken by then.
+pub spec data Asked { request: Request, since: Int }
+
+pub type Requests {
+  room: Room,
+  slots: [Slot; max_lines],
+  splits_held: [u16; switch_limit],
+  memory: Box<Memory>,
+  // Every request that has been served, in an order that needs no merging.
+  order: ProofOnly<List<Turn>>,
+  seats: ProofOnly<List<Seat>>,
+}
+  // Carrying out that order one at a time gives its replies, and what's really in memory.
+  claim serial.is_serial(@order)
+  claim every address: u16 { @memory.value[address] == serial.word_after(@order, address) }
+  claim @seats.size == max_lines and is_seated(@slots, @seats, @order)
   // No switch remembers more splits than it has room for.
   claim every held in @splits_held { held <= @room }
   // A switch's count is the number of requests that are really waiting in it.
@@ -51,35 +70,29 @@ pub type Requests { room: Room, slots: [Slot; max_lines], splits_held: [u16; swi
   // Each of those is in one keeper's stack, and the stacks hold nothing else.
   claim every joiner: Core { is_stacked(@slots, joiner) }
   claim every keeper: Core { has_whole_stack(@slots, keeper) }
+  // Nothing rewrites the past, or gives a turn to a core that has no request in flight.
+  claim every method { @follows(old self) }
 
-spec fn Slot.waits_in(self, switch: Switch) -> Bool {
-  @phase == :merged and @split.switch == switch
-}
-
-spec fn is_stacked(slots: [Slot; max_lines], joiner: Core) -> Bool {
-  link = slots[joiner].split.link
-  stack = slots[link.keeper].joiners
-  if slots[joiner].phase == :merged {
-    0 <= link.depth < stack.size and stack[link.depth] == joiner
-  } else {
-    true
-  }
-}
-
-spec fn has_whole_stack(slots: [Slot; max_lines], keeper: Core) -> Bool {
-  stack = slots[keeper].joiners
-  slots[keeper].last_joiner == stack.last()
-    and (slots[keeper].phase != :idle or stack.size == 0)
-    and every depth, joiner in stack {
-      slots[joiner].phase == :merged
-        and slots[joiner].split.link == Link { keeper, depth }
-        and slots[joiner].split.earlier_joiner == stack[..depth].last()
+spec fn Requests.follows(self, earlier: Requests) -> Bool {
+  earlier.order.is_prefix_of(@order)
+    and (every turn in @order[earlier.order.size..] { earlier.slots[turn.core].phase != :idle })
+    and every core: Core {
+      earlier.slots[core].phase == :idle or @slots[core].asked == earlier.slots[core].asked
     }
 }
 
 pub fn Requests.new(room: Room) -> Requests {
-  Requests { room, slots: [Slot {}; max_lines], splits_held: [0; switch_limit] }
+  Requests {
+    room,
+    slots: [Slot {}; max_lines],
+    splits_held: [0; switch_limit],
+    memory: Box.of([0; memory_words]),
+    order: proof_only([]),
+    seats: proof_only(range_list(0, max_lines).map(_ => Seat { leader: none, at: 0, reply: 0 })),
+  }
 }
+
+pub fn Requests.into_memory(take self) -> Box<Memory> { take @memory }
 
 pub fn Requests.address(self, core: Core) -> u16 { @slots[core].request.address }
 
@@ -87,8 +100,16 @@ pub fn Requests.splits_in(self, switch: Switch) -> u16 { @splits_held[switch] }
 
 pub fn Requests.begin(edit self, core: Core, request: Request) {
   require @slots[core].phase == :idle
+  claim @slots[core].asked == Asked { request, since: old @order.size }
 
-  @slots[core] = Slot { phase: :outbound, request }
+  @slots[core] = Slot {
+    phase: :outbound,
+    request,
+    asked: proof_only(Asked { request, since: @order.size }),
+    party: proof_only([Turn { core, request, reply: 0 }]),
+  }
+
+  @seats = proof_only(@seats.with_item_at(core, Seat { leader: core, at: 0, reply: 0 }))
 }
 
 // Whether this switch could merge this request, if it met a match.
@@ -115,6 +136,16 @@ pub fn Requests.merge(edit self, keeper: Core, joiner: Core, switch: Switch) -> 
     return false
   }
 
+  proof serial.parties_join(kept, @slots[keeper].party, joining, @slots[joiner].party)
+  @seats = proof_only(
+    reseated(@seats, joiner, Seat {
+      leader: keeper,
+      at: @slots[keeper].party.size,
+      reply: kept.operand,
+    })
+  )
+  @slots[keeper].party =
+    proof_only(@slots[keeper].party + serial.raised(@slots[joiner].party, kept.operand))
   @splits_held[switch] += 1
   @slots[joiner].phase = :merged
   @slots[joiner].split = Split {
@@ -131,25 +162,28 @@ pub fn Requests.merge(edit self, keeper: Core, joiner: Core, switch: Switch) -> 
 }
 
 // Carries out a request. Whatever its kind, the reply is the word that was there before.
-pub fn Requests.serve(edit self, core: Core, edit memory: Memory) {
+pub fn Requests.serve(edit self, core: Core) {
   require @slots[core].phase == :outbound
 
   spec request = (old @slots)[core].request
-  spec before = (old memory)[request.address]
+  spec before = (old @memory.value)[request.address]
   claim @slots[core].reply == before
   claim if request.kind == :add {
-    memory[request.address] == i32.wrap(Int(before) + request.operand)
+    @memory.value[request.address] == i32.wrap(Int(before) + request.operand)
   }
 
-  claim if request.kind == :store { memory[request.address] == request.operand }
+  claim if request.kind == :store { @memory.value[request.address] == request.operand }
   claim every address in 0..memory_words {
     if address != request.address or request.kind == :load {
-      memory[address] == (old memory)[address]
+      @memory.value[address] == (old @memory.value)[address]
     }
   }
 
   edit slot = @slots[core]
-  edit word = memory[slot.request.address]
+  edit word = @memory.value[slot.request.address]
+  proof serial.party_is_served(@order, slot.request, slot.party)
+  @seats = proof_only(reseated(@seats, core, Seat { leader: none, at: @order.size, reply: word }))
+  @order = proof_only(@order + serial.raised(slot.party, word))
   slot.phase = :returning
   slot.reply = word
   match slot.request.kind {
@@ -183,59 +217,15 @@ pub fn Requests.split(edit self, keeper: Core, joiner: Core) {
 pub fn Requests.finish(edit self, core: Core) -> i32 {
   require @slots[core].phase == :returning, @slots[core].last_joiner is none
 
+  // The reply is the one that this request has in the one-at-a-time order. Its turn there came
+  // after it was sent, and it had no other.
+  spec asked = (old @slots)[core].asked
+  claim serial.is_only_turn(@order, asked.since, Turn {
+    core,
+    request: asked.request,
+    reply: result,
+  })
+
   @slots[core].phase = :idle
   @slots[core].reply
-}
-
-// The rest of this file is for the prover.
-data World { requests: Requests, memory: Memory }
-
-fn Requests.are_outbound(self, first: Core, second: Core) -> Bool {
-  first != second and @slots[first].phase == :outbound and @slots[second].phase == :outbound
-}
-
-fn served_in_turn(take world: World, first: Core, second: Core) -> World {
-  require world.requests.are_outbound(first, second)
-  claim never panics
-
-  world.requests.serve(first, edit world.memory)
-  world.requests.serve(second, edit world.memory)
-  world
-}
-
-// Returns none if the switch refuses to merge them.
-fn served_together(take world: World, keeper: Core, joiner: Core, switch: Switch) -> World? {
-  require world.requests.are_outbound(keeper, joiner)
-  claim never panics
-
-  if not world.requests.merge(keeper, joiner, switch) { return none }
-  world.requests.serve(keeper, edit world.memory)
-  world.requests.split(keeper, world.requests.next_split(keeper, switch) else never)
-  world
-}
-
-// Merging two requests, serving their sum and splitting the reply gives the same replies and the
-// same memory as serving one and then the other, and gives the switch its room back. Either request
-// may already have joiners of its own.
-pub proof fn merging_is_invisible(
-  requests: Requests,
-  memory: Memory,
-  keeper: Core,
-  joiner: Core,
-  switch: Switch,
-) {
-  require requests.are_outbound(keeper, joiner)
-
-  spec apart = served_in_turn(World { requests, memory }, keeper, joiner)
-  claim if served_together(World { requests, memory }, keeper, joiner, switch) is some(together) {
-    (every address in 0..memory_words { together.memory[address] == apart.memory[address] })
-      and (every each in 0..switch_limit {
-        together.requests.splits_held[each] == requests.splits_held[each]
-      })
-      and every core in 0..max_lines {
-        together.requests.slots[core].reply == apart.requests.slots[core].reply
-          and together.requests.slots[core].phase == apart.requests.slots[core].phase
-          and together.requests.slots[core].last_joiner == apart.requests.slots[core].last_joiner
-      }
-  }
 }

@@ -9,12 +9,12 @@ fn in_flight(room: Room, sent: [Request]) -> Requests {
 test "two merged pairs merge again, and split in the opposite order" {
   var requests =
     in_flight(1, [addition(7, 1), addition(7, 20), addition(7, 300), addition(7, 4000)])
-  var memory: Memory = [0; memory_words]
-  memory[7] = 50_000
+  requests.begin(9, Request { kind: :store, address: 7, operand: 50_000 })
+  requests.serve(9)
   expect requests.merge(0, 1, 10) and requests.merge(2, 3, 11) and requests.merge(0, 2, 12)
 
-  requests.serve(0, edit memory)
-  expect memory[7] == 54_321
+  requests.serve(0)
+  expect requests.memory.value[7] == 54_321
   expect requests.next_split(0, 10) is none and requests.next_split(0, 12) == 2
 
   requests.split(0, 2)
@@ -41,10 +41,9 @@ test "only additions to one address merge" {
 
 test "a full switch merges nothing until a split frees a place" {
   var requests = in_flight(1, [addition(7, 1); 4])
-  var memory: Memory = [0; memory_words]
   expect requests.merge(0, 1, 0) and not requests.merge(2, 3, 0)
 
-  requests.serve(0, edit memory)
+  requests.serve(0)
   requests.split(0, 1)
   expect requests.merge(2, 3, 0)
 }
