@@ -3,32 +3,78 @@ import ./wiring { Line, max_lines }
 
 pub type LineSet { words: [u64; max_lines / 64] }
 
-pub fn LineSet.new() -> LineSet { LineSet { words: [0; max_lines / 64] } }
+pub fn LineSet.new() -> LineSet {
+  claim every line: Line { not result.has(line) }
+
+  LineSet { words: [0; max_lines / 64] }
+}
 
 fn bit(line: Line) -> u64 { u64(1) << (line % 64) }
 
-pub fn LineSet.add(edit self, line: Line) { @words[line / 64] |= bit(line) }
-
-pub fn LineSet.remove(edit self, line: Line) { @words[line / 64] &= ~bit(line) }
-
 pub fn LineSet.has(self, line: Line) -> Bool { @words[line / 64] & bit(line) != 0 }
 
-pub fn LineSet.is_empty(self) -> Bool { @words.all(word => word == 0) }
+pub fn LineSet.add(edit self, line: Line) {
+  claim every each: Line { @has(each) == (each == line or (old self).has(each)) }
+
+  @words[line / 64] |= bit(line)
+}
+
+pub fn LineSet.remove(edit self, line: Line) {
+  claim every each: Line { @has(each) == (each != line and (old self).has(each)) }
+
+  @words[line / 64] &= ~bit(line)
+}
+
+pub fn LineSet.is_empty(self) -> Bool {
+  claim result == every line: Line { not @has(line) }
+
+  @words.all(word => word == 0)
+}
+
+pub fn LineSet.size(self) -> Int { @words.sum(word => word.count_ones()) }
 
 pub fn LineSet.without(self, other: LineSet) -> LineSet {
+  claim every line: Line { result.has(line) == (@has(line) and not other.has(line)) }
+
   var words = @words
   for index, word in other.words { words[index] &= ~word }
   LineSet { words }
 }
 
-// Visits the members in rising order.
-pub inline fn LineSet.each(self, visit: fn(Line)) {
-  for index, word in @words {
-    var left = word
-    while left != 0 {
-      visit(u8(index * 64 + left.trailing_zeros()))
-      left &= left - 1
+// The members that a loop has yet to visit. `word` is what's left of the word at `index`.
+pub type Members { set: LineSet, index: WordIndex, word: u64 }
+type WordIndex = Int where 0 <= it < max_lines / 64
+
+pub inline fn LineSet.members(self) -> Members {
+  claim every line: Line { result.holds(line) == @has(line) }
+
+  Members { set: self, index: 0, word: @words[0] }
+}
+
+pub spec fn Members.holds(self, line: Line) -> Bool {
+  if line / 64 == @index { @word & bit(line) != 0 } else { line / 64 > @index and @set.has(line) }
+}
+
+pub Members is Iterator {
+  // Goes in rising order.
+  inline fn next(edit self) -> Line? {
+    claim if result is some(lowest) { (old self).holds(lowest) }
+    claim every line: Line {
+      if (old self).holds(line) { result is some(lowest) and lowest <= line }
     }
+
+    claim every line: Line { @holds(line) == (line != result and (old self).holds(line)) }
+
+    while @word == 0 {
+      invariant every line: Line { @holds(line) == (old self).holds(line) }
+
+      @index = WordIndex.of(@index + 1) else return none
+      @word = @set.words[@index]
+    }
+
+    line = u8(@index * 64 + @word.trailing_zeros())
+    @word &= @word - 1
+    line
   }
 }
 
@@ -40,7 +86,7 @@ test "agrees with a plain Set" (steps: List<(Bool, Line)>) {
     expect lines.has(line) == is_added
   }
 
-  var visited = List<Line>()
-  lines.each(line => visited.push(line))
+  visited = lines.members().list()
   expect visited == model.keys().sorted() and lines.is_empty() == model.is_empty()
+  expect lines.size() == model.size
 }

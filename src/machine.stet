@@ -76,11 +76,10 @@ fn Machine.move_network(edit self) {
 }
 
 fn Machine.step_cores(edit self, code: Program) {
-  ready = @running
-  ready.each(core => {
-    @instructions += 1
+  @instructions += @running.size()
+  for core in @running.members() {
     match @processors[core].step(code, core, @design.cores) {
-      :ran => return
+      :ran => continue
       :sent(request) => @network.send(core, request)
       :halted(result) => @results[core] = result
       :faulted(fault) => if @first_fault is none {
@@ -89,5 +88,5 @@ fn Machine.step_cores(edit self, code: Program) {
     }
 
     @running.remove(core)
-  })
+  }
 }

@@ -103,20 +103,18 @@ pub fn Network.tick(edit self, deliver: fn(Core, i32)) {
 }
 
 fn Network.deliver_replies(edit self, deliver: fn(Core, i32)) {
-  arrived = @row(:to_cores, 0).occupied
-  arrived.each(core => {
+  for core in @row(:to_cores, 0).occupied.members() {
     if @row(:to_cores, 0).first(core) != core { panic("a reply reached the wrong core") }
     @row(:to_cores, 0).drop_first(core, @now)
     @in_flight -= 1
     @delays.record(@now - @sent_at[core])
     deliver(core, @requests.finish(core))
-  })
+  }
 }
 
 // A bank starts on its next request once its last reply has left.
 fn Network.run_banks(edit self) {
-  wanted = @row(:to_memory, @layers).occupied
-  wanted.each(bank => {
+  for bank in @row(:to_memory, @layers).occupied.members() {
     if @row(:to_cores, @layers).has_room(bank)
         and @row(:to_memory, @layers).first(bank) is some(core) {
       @dequeue_request(@layers, bank)
@@ -125,7 +123,7 @@ fn Network.run_banks(edit self) {
       @bank_started_at[bank] = @now
       @served += 1
     }
-  })
+  }
 }
 
 inline fn Network.run_layer(edit self, direction: Direction, layer: Layer) {
@@ -134,10 +132,10 @@ inline fn Network.run_layer(edit self, direction: Direction, layer: Layer) {
     :to_cores => @row(:to_cores, layer + 1).occupied
   }
 
-  waiting.each(line => {
+  for line in waiting.members() {
     other = wiring.partner(line, layer)
     if line < other or not waiting.has(other) { @run_switch(direction, layer, line) }
-  })
+  }
 }
 
 // An input keeps the turn until it has passed a message on, so neither input can starve the other.
