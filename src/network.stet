@@ -162,11 +162,13 @@ inline fn Network.pass(edit self, direction: Direction, layer: Layer, line: Line
 // A request that merges takes no place in the queue, so it can merge into a full one.
 inline fn Network.pass_request(edit self, layer: Layer, line: Line) -> Bool {
   core = @row(:to_memory, layer).first(line) else return false
-  exit = wiring.steer(line, layer, wiring.bank_of(@requests.address(core), @layers))
+  address = @requests.address(core)
+  exit = wiring.steer(line, layer, wiring.bank_of(address, @layers))
   switch = wiring.switch_at(line, layer)
   edit output = @paths[Int(Direction.to_memory)].rows[layer + 1]
   if @requests.may_join(core, switch)
-      and output.offer(exit, keeper => @requests.merge(keeper, core, switch)) {
+      and output.first_where(exit, each => @requests.is_addition_to(each, address)) is some(keeper)
+      and @requests.merge(keeper, core, switch) {
     @merges[layer] += 1
     @most_splits[layer] = max(@most_splits[layer], @requests.splits_in(switch))
   } else if output.has_room(exit) {

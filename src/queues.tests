@@ -1,6 +1,6 @@
 fn Row.contents(self, line: Line) -> List<Core> {
   var cores = List<Core>()
-  _ = @offer(line, core => {
+  _ = @first_where(line, core => {
     cores.push(core)
     false
   })

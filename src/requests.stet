@@ -117,6 +117,10 @@ pub fn Requests.may_join(self, core: Core, switch: Switch) -> Bool {
   @splits_held[switch] < @room and @slots[core].request.kind == :add
 }
 
+pub fn Requests.is_addition_to(self, core: Core, address: u16) -> Bool {
+  @slots[core].request.kind == :add and @slots[core].request.address == address
+}
+
 // Merges the joiner into the keeper if that's allowed, and otherwise changes nothing.
 pub fn Requests.merge(edit self, keeper: Core, joiner: Core, switch: Switch) -> Bool {
   require keeper != joiner, @slots[keeper].phase == :outbound, @slots[joiner].phase == :outbound
@@ -132,9 +136,7 @@ pub fn Requests.merge(edit self, keeper: Core, joiner: Core, switch: Switch) -> 
 
   kept = @slots[keeper].request
   joining = @slots[joiner].request
-  if not (@may_join(joiner, switch) and kept.kind == :add and kept.address == joining.address) {
-    return false
-  }
+  if not (@may_join(joiner, switch) and @is_addition_to(keeper, joining.address)) { return false }
 
   proof serial.parties_join(kept, @slots[keeper].party, joining, @slots[joiner].party)
   @seats = proof_only(
