@@ -69,10 +69,10 @@ fn Machine.ending(self, max_cycles: Cycles?) -> Ending? {
 }
 
 fn Machine.move_network(edit self) {
-  @network.tick((core, reply) => {
-    @processors[core].receive(reply)
+  for core in @network.tick().members() {
+    @processors[core].receive(@network.reply_to(core))
     @running.add(core)
-  })
+  }
 }
 
 fn Machine.step_cores(edit self, code: Program) {

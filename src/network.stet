@@ -29,22 +29,25 @@ pub data LayerTraffic { merges: Int, most_splits: Int, to_memory: Lengths, to_co
 pub data Traffic { served: Int, delays: Delays, layers: List<LayerTraffic> }
 
 type Direction = to_memory | to_cores
+type RowIndex = Int where 0 <= it <= max_layers
 
-// One direction through the network.
-data Path {
-  rows: [Row; max_layers + 1],
-  // In each switch, one input has the turn, and goes first. These are the inputs that have it.
-  turns: [LineSet; max_layers],
+// One direction's rows.
+type Rows = [Row; max_layers + 1]
+type LayerSets = [LineSet; max_layers]
+
+fn empty_rows(queue_size: Capacity, first_row: RowIndex) -> Rows {
+  var rows = [Row(queue_size); max_layers + 1]
+  rows[first_row] = Row(1)
+  rows
 }
 
-fn Path.new(queue_size: Capacity, first_row: Int) -> Path {
-  var path = Path { rows: [Row(queue_size); max_layers + 1], turns: [LineSet(); max_layers] }
-  path.rows[first_row] = Row(1)
+fn lower_inputs() -> LayerSets {
+  var inputs = [LineSet(); max_layers]
   for layer in 0..max_layers {
-    for line in 0..max_lines { path.turns[layer].add(wiring.steer(u8(line), layer, 0)) }
+    for line in 0..max_lines { inputs[layer].add(wiring.steer(u8(line), layer, 0)) }
   }
 
-  path
+  inputs
 }
 
 pub type Network {
@@ -52,10 +55,14 @@ pub type Network {
   layers: LayerCount,
   pub readonly now: Int = 0,
   requests: Requests,
-  paths: [Path; 2],
+  to_memory: Rows,
+  to_cores: Rows,
+  // In each switch and direction, one input has the turn, and goes first. These are the ones that
+  // do.
+  turns: [LayerSets; 2] = [lower_inputs(); 2],
   // In each layer, the inputs whose request found no way on. They aren't tried again until their
   // switch has a free place in a queue or for a split. In a jam, that's nearly all of them.
-  stalled: [LineSet; max_layers] = [LineSet(); max_layers],
+  stalled: LayerSets = [LineSet(); max_layers],
   in_flight: Int = 0,
   sent_at: [Int; max_lines] = [0; max_lines],
   bank_started_at: [Int; max_lines] = [0; max_lines],
@@ -71,12 +78,9 @@ pub fn Network.new(design: Design) -> Network {
     design,
     layers,
     requests: Requests(design.split_room),
-    paths: [Path(design.queue_size, first_row: 0), Path(design.queue_size, first_row: layers)],
+    to_memory: empty_rows(design.queue_size, first_row: 0),
+    to_cores: empty_rows(design.queue_size, first_row: layers),
   }
-}
-
-inline fn Network.row(self, direction: Direction, index: Int) -> edit Row {
-  @paths[Int(direction)].rows[index]
 }
 
 pub fn Network.is_idle(self) -> Bool { @in_flight == 0 }
@@ -86,50 +90,50 @@ pub fn Network.send(edit self, core: Core, request: Request) {
   require core < @design.cores
 
   @requests.begin(core, request)
-  @row(:to_memory, 0).push(core, core, @now)
+  @to_memory[0].push(core, core, @now)
   @sent_at[core] = @now
   @in_flight += 1
 }
 
-// Runs the next cycle, and passes on each reply that reaches its core.
-pub fn Network.tick(edit self, deliver: fn(Core, i32)) {
+// Runs the next cycle, and returns the cores that a reply reached.
+pub fn Network.tick(edit self) -> LineSet {
   @now += 1
-  if @is_idle() { return }
+  if @is_idle() { return LineSet() }
 
-  @deliver_replies(deliver)
+  answered = @to_cores[0].occupied
+  for core in answered.members() { @deliver_reply(core) }
   for layer in 0..@layers { @run_layer(:to_cores, layer) }
-  @run_banks()
+  for bank in @to_memory[@layers].occupied.members() { @run_bank(bank) }
   for layer in reverse 0..@layers { @run_layer(:to_memory, layer) }
+  answered
 }
 
-fn Network.deliver_replies(edit self, deliver: fn(Core, i32)) {
-  for core in @row(:to_cores, 0).occupied.members() {
-    if @row(:to_cores, 0).first(core) != core { panic("a reply reached the wrong core") }
-    @row(:to_cores, 0).drop_first(core, @now)
-    @in_flight -= 1
-    @delays.record(@now - @sent_at[core])
-    deliver(core, @requests.finish(core))
-  }
+// The reply to a core's last request, once it has come.
+pub fn Network.reply_to(self, core: Core) -> i32 { @requests.reply_to(core) }
+
+inline fn Network.deliver_reply(edit self, core: Core) {
+  if @to_cores[0].first(core) != core { panic("a reply reached the wrong core") }
+  @to_cores[0].drop_first(core, @now)
+  @requests.finish(core)
+  @in_flight -= 1
+  @delays.record(@now - @sent_at[core])
 }
 
 // A bank starts on its next request once its last reply has left.
-fn Network.run_banks(edit self) {
-  for bank in @row(:to_memory, @layers).occupied.members() {
-    if @row(:to_cores, @layers).has_room(bank)
-        and @row(:to_memory, @layers).first(bank) is some(core) {
-      @dequeue_request(@layers, bank)
-      @requests.serve(core)
-      @row(:to_cores, @layers).push(bank, core, @now)
-      @bank_started_at[bank] = @now
-      @served += 1
-    }
-  }
+inline fn Network.run_bank(edit self, bank: Line) {
+  if not @to_cores[@layers].has_room(bank) { return }
+  core = @to_memory[@layers].first(bank) else return
+  dequeue_request(edit @to_memory, edit @stalled, @layers, bank, @now)
+  @requests.serve(core)
+  @to_cores[@layers].push(bank, core, @now)
+  @bank_started_at[bank] = @now
+  @served += 1
 }
 
 inline fn Network.run_layer(edit self, direction: Direction, layer: Layer) {
   waiting = match direction {
-    :to_memory => @row(:to_memory, layer).occupied.without(@stalled[layer])
-    :to_cores => @row(:to_cores, layer + 1).occupied
+    :to_memory => @to_memory[layer].occupied.without(@stalled[layer])
+    :to_cores => @to_cores[layer + 1].occupied
   }
 
   for line in waiting.members() {
@@ -140,12 +144,12 @@ inline fn Network.run_layer(edit self, direction: Direction, layer: Layer) {
 
 // An input keeps the turn until it has passed a message on, so neither input can starve the other.
 inline fn Network.run_switch(edit self, direction: Direction, layer: Layer, line: Line) {
-  has_turn = @paths[Int(direction)].turns[layer].has(line)
+  has_turn = @turns[Int(direction)][layer].has(line)
   first = if has_turn { line } else { wiring.partner(line, layer) }
   second = wiring.partner(first, layer)
   if @pass(direction, layer, first) {
-    @paths[Int(direction)].turns[layer].remove(first)
-    @paths[Int(direction)].turns[layer].add(second)
+    @turns[Int(direction)][layer].remove(first)
+    @turns[Int(direction)][layer].add(second)
   }
 
   _ = @pass(direction, layer, second)
@@ -161,11 +165,11 @@ inline fn Network.pass(edit self, direction: Direction, layer: Layer, line: Line
 
 // A request that merges takes no place in the queue, so it can merge into a full one.
 inline fn Network.pass_request(edit self, layer: Layer, line: Line) -> Bool {
-  core = @row(:to_memory, layer).first(line) else return false
+  core = @to_memory[layer].first(line) else return false
   address = @requests.address(core)
   exit = wiring.steer(line, layer, wiring.bank_of(address, @layers))
   switch = wiring.switch_at(line, layer)
-  edit output = @paths[Int(Direction.to_memory)].rows[layer + 1]
+  edit output = @to_memory[layer + 1]
   if @requests.may_join(core, switch)
       and output.first_where(exit, each => @requests.is_addition_to(each, address)) is some(keeper)
       and @requests.merge(keeper, core, switch) {
@@ -178,40 +182,61 @@ inline fn Network.pass_request(edit self, layer: Layer, line: Line) -> Bool {
     return false
   }
 
-  @dequeue_request(layer, line)
+  dequeue_request(edit @to_memory, edit @stalled, layer, line, @now)
   true
 }
 
-inline fn Network.dequeue_request(edit self, row: Int, line: Line) {
-  if row > 0 and not @row(:to_memory, row).has_room(line) { @wake_switch(row - 1, line) }
-  @row(:to_memory, row).drop_first(line, @now)
+inline fn dequeue_request(
+  edit rows: Rows,
+  edit stalled: LayerSets,
+  row: RowIndex,
+  line: Line,
+  now: Int,
+) {
+  if row > 0 and not rows[row].has_room(line) { wake_switch(edit stalled, row - 1, line) }
+  rows[row].drop_first(line, now)
 }
 
-inline fn Network.wake_switch(edit self, layer: Layer, line: Line) {
-  @stalled[layer].remove(line)
-  @stalled[layer].remove(wiring.partner(line, layer))
+inline fn wake_switch(edit stalled: LayerSets, layer: Layer, line: Line) {
+  stalled[layer].remove(line)
+  stalled[layer].remove(wiring.partner(line, layer))
 }
 
 // A reply stays on its input until this switch has split off all of its joiners.
 inline fn Network.pass_reply(edit self, layer: Layer, line: Line) -> Bool {
-  keeper = @row(:to_cores, layer + 1).first(line) else return false
+  keeper = @to_cores[layer + 1].first(line) else return false
   if layer + 1 == @layers and @now - @bank_started_at[line] < @design.memory_cycles { return false }
 
   while @requests.next_split(keeper, wiring.switch_at(line, layer)) is some(joiner) {
-    if not @queue_reply(layer, line, joiner) { return false }
-    @requests.split(keeper, joiner)
-    @wake_switch(layer, line)
+    if not @split_off(layer, line, keeper, joiner) { return false }
   }
 
-  if not @queue_reply(layer, line, keeper) { return false }
-  @row(:to_cores, layer + 1).drop_first(line, @now)
+  @forward_reply(layer, line, keeper)
+}
+
+inline fn Network.split_off(
+  edit self,
+  layer: Layer,
+  line: Line,
+  keeper: Core,
+  joiner: Core,
+) -> Bool {
+  if not queue_reply(edit @to_cores[layer], layer, line, joiner, @now) { return false }
+  @requests.split(keeper, joiner)
+  wake_switch(edit @stalled, layer, line)
   true
 }
 
-inline fn Network.queue_reply(edit self, layer: Layer, line: Line, core: Core) -> Bool {
+inline fn Network.forward_reply(edit self, layer: Layer, line: Line, core: Core) -> Bool {
+  if not queue_reply(edit @to_cores[layer], layer, line, core, @now) { return false }
+  @to_cores[layer + 1].drop_first(line, @now)
+  true
+}
+
+inline fn queue_reply(edit output: Row, layer: Layer, line: Line, core: Core, now: Int) -> Bool {
   exit = wiring.steer(line, layer, core)
-  if not @row(:to_cores, layer).has_room(exit) { return false }
-  @row(:to_cores, layer).push(exit, core, @now)
+  if not output.has_room(exit) { return false }
+  output.push(exit, core, now)
   true
 }
 
@@ -221,8 +246,8 @@ pub fn Network.traffic(self) -> Traffic {
   layers = List.filled_by(@layers, layer => LayerTraffic {
     merges: @merges[layer],
     most_splits: @most_splits[layer],
-    to_memory: @row(:to_memory, layer + 1).lengths(),
-    to_cores: @row(:to_cores, layer).lengths(),
+    to_memory: @to_memory[layer + 1].lengths(),
+    to_cores: @to_cores[layer].lengths(),
   })
 
   Traffic { served: @served, delays: @delays, layers }

@@ -8,11 +8,16 @@ fn design_for(cores: CoreCount, split_room: Room) -> Design {
   Design { cores, queue_size: 4, split_room, memory_cycles: 2 }
 }
 
+// Runs a cycle, and passes on each reply that reaches its core.
+fn Network.tick_with(edit self, deliver: fn(Core, i32)) {
+  for core in @tick().members() { deliver(core, @reply_to(core)) }
+}
+
 // Sends a request from each core at once, and returns each core's reply.
 fn Network.burst(edit self, sent: [Request]) -> List<i32> {
   var replies = List.filled(sent.size, i32(-1))
   for core, request in sent { @send(u8(core), request) }
-  while not @is_idle() { @tick((core, reply) => replies[core] = reply) }
+  while not @is_idle() { @tick_with((core, reply) => replies[core] = reply) }
   replies
 }
 
@@ -65,7 +70,7 @@ test "cores that never let up can't starve another" {
   for core in 0..16 { network.send(u8(core), addition(0, 1)) }
   for _ in 0..1000 {
     var answered = List<Core>()
-    network.tick((core, _) => answered.push(core))
+    network.tick_with((core, _) => answered.push(core))
     for core in answered {
       replies[core] += 1
       network.send(core, addition(0, 1))
@@ -100,7 +105,7 @@ fn longest_wait(design: Design, jam: Jam, cycles: Int, seed: u32) -> Int {
     }
 
     ready.clear()
-    network.tick((core, _) => ready.push(core))
+    network.tick_with((core, _) => ready.push(core))
   }
 
   max(longest, cycles - (sent_at.min() else never))
@@ -154,7 +159,7 @@ fn exchange(
     }
 
     var arrived = List<(Int, i32)>()
-    network.tick((core, reply) => arrived.push((core, reply)))
+    network.tick_with((core, reply) => arrived.push((core, reply)))
     expect arrived == plain.tick()
     for (core, reply) in arrived {
       (request, sent) = pending.swap_remove(core) else panic("a reply that nobody asked for")

@@ -17,8 +17,6 @@ pub type Memory = [i32; memory_words]
 pub type Kind = load | store | add
 pub data Request { kind: Kind, address: u16, operand: i32 }
 
-const no_request = Request { kind: :load, address: 0, operand: 0 }
-
 // How many splits one switch can remember. With 0, nothing merges.
 pub type Room = Int where 0 <= it <= max_lines
 
@@ -36,12 +34,11 @@ data Split {
 
 data Slot {
   phase: Phase = :idle,
-  request: Request = no_request,  // with its joiners added in
+  request: Request = Request { kind: :load, address: 0, operand: 0 },  // with its joiners added in
   reply: i32 = 0,
   last_joiner: Core? = none,
   joiners: ProofOnly<List<Core>> = proof_only([]),  // the whole stack, from the bottom
   split: Split = Split {},  // only used while this request is merged into another
-  asked: ProofOnly<Asked> = proof_only(Asked { request: no_request, since: 0 }),
   party: ProofOnly<List<Turn>> = proof_only([]),  // only used while this request is outbound
 }
 
@@ -54,13 +51,15 @@ pub type Requests {
   splits_held: [u16; switch_limit],
   memory: Box<Memory>,
   // Every request that has been served, in an order that needs no merging.
-  order: ProofOnly<List<Turn>>,
+  pub readonly order: ProofOnly<List<Turn>>,
+  pub readonly asked: ProofOnly<List<Asked?>>,  // each core's latest request
   seats: ProofOnly<List<Seat>>,
 }
   // Carrying out that order one at a time gives its replies, and what's really in memory.
   claim serial.is_serial(@order)
   claim every address: u16 { @memory.value[address] == serial.word_after(@order, address) }
-  claim @seats.size == max_lines and is_seated(@slots, @seats, @order)
+  claim @seats.size == max_lines and @asked.size == max_lines
+  claim is_seated(@slots, @asked, @seats, @order)
   // No switch remembers more splits than it has room for.
   claim every held in @splits_held { held <= @room }
   // A switch's count is the number of requests that are really waiting in it.
@@ -77,7 +76,7 @@ spec fn Requests.follows(self, earlier: Requests) -> Bool {
   earlier.order.is_prefix_of(@order)
     and (every turn in @order[earlier.order.size..] { earlier.slots[turn.core].phase != :idle })
     and every core: Core {
-      earlier.slots[core].phase == :idle or @slots[core].asked == earlier.slots[core].asked
+      earlier.slots[core].phase == :idle or @asked[core] == earlier.asked[core]
     }
 }
 
@@ -88,6 +87,7 @@ pub fn Requests.new(room: Room) -> Requests {
     splits_held: [0; switch_limit],
     memory: Box.of([0; memory_words]),
     order: proof_only([]),
+    asked: proof_only(range_list(0, max_lines).map(_ => none)),
     seats: proof_only(range_list(0, max_lines).map(_ => Seat { leader: none, at: 0, reply: 0 })),
   }
 }
@@ -100,15 +100,15 @@ pub fn Requests.splits_in(self, switch: Switch) -> u16 { @splits_held[switch] }
 
 pub fn Requests.begin(edit self, core: Core, request: Request) {
   require @slots[core].phase == :idle
-  claim @slots[core].asked == Asked { request, since: old @order.size }
+  claim @asked == (old @asked).with_item_at(core, Asked { request, since: old @order.size })
 
   @slots[core] = Slot {
     phase: :outbound,
     request,
-    asked: proof_only(Asked { request, since: @order.size }),
     party: proof_only([Turn { core, request, reply: 0 }]),
   }
 
+  @asked = proof_only(@asked.with_item_at(core, Asked { request, since: @order.size }))
   @seats = proof_only(@seats.with_item_at(core, Seat { leader: core, at: 0, reply: 0 }))
 }
 
@@ -215,19 +215,18 @@ pub fn Requests.split(edit self, keeper: Core, joiner: Core) {
   @slots[joiner].reply = @slots[keeper].reply +% split.offset
 }
 
-// Ends a request, and returns its reply.
-pub fn Requests.finish(edit self, core: Core) -> i32 {
+pub fn Requests.finish(edit self, core: Core) {
   require @slots[core].phase == :returning, @slots[core].last_joiner is none
 
-  // The reply is the one that this request has in the one-at-a-time order. Its turn there came
-  // after it was sent, and it had no other.
-  spec asked = (old @slots)[core].asked
-  claim serial.is_only_turn(@order, asked.since, Turn {
-    core,
-    request: asked.request,
-    reply: result,
-  })
-
   @slots[core].phase = :idle
+}
+
+pub fn Requests.reply_to(self, core: Core) -> i32 {
+  // It's the reply that the core's request has in the one-at-a-time order. Its turn there came
+  // after it was sent, and it had no other.
+  claim if @slots[core].phase == :idle and @asked[core] is some(asked) {
+    serial.is_only_turn(@order, asked.since, Turn { core, request: asked.request, reply: result })
+  }
+
   @slots[core].reply
 }

@@ -21,7 +21,8 @@ test "two merged pairs merge again, and split in the opposite order" {
   requests.split(0, 1)
   requests.split(2, 3)
   for core, expected in [50_000, 50_001, 50_021, 50_321] {
-    expect requests.finish(u8(core)) == expected
+    requests.finish(u8(core))
+    expect requests.reply_to(u8(core)) == expected
   }
 
   expect requests.splits_held.all(held => held == 0)

@@ -9,35 +9,41 @@ part of requests
 spec data Seat { leader: Core?, at: Int, reply: i32 }
 
 // The last part says that a core has had no turn since it asked, other than the one in its seat.
-spec fn is_seated(slots: [Slot; max_lines], seats: [Seat], order: [Turn]) -> Bool {
-  require seats.size == max_lines
+spec fn is_seated(slots: [Slot; max_lines], asked: [Asked?], seats: [Seat], order: [Turn]) -> Bool {
+  require asked.size == max_lines, seats.size == max_lines
 
-  (every core: Core { has_seat(slots, seats, order, core) })
-    and (every core: Core { agrees_with_seat(slots, seats, core) })
+  (every core: Core {
+    if asked[core] is some(latest) {
+      has_seat(slots, order, core, latest, seats[core]) and agrees_with_seat(slots, seats, core)
+    } else {
+      slots[core].phase == :idle and seats[core].leader is none
+    }
+  })
     and (every core: Core {
       if slots[core].phase == :outbound { leads_party(slots, seats, core) }
     })
     and every at, turn in order {
-      if at >= slots[turn.core].asked.since {
-        seats[turn.core].leader is none and seats[turn.core].at == at
-      }
+      asked[turn.core] is some(latest)
+        and (at < latest.since or (seats[turn.core].leader is none and seats[turn.core].at == at))
     }
 }
 
 // The turn in a core's seat is its own request.
-spec fn has_seat(slots: [Slot; max_lines], seats: [Seat], order: [Turn], core: Core) -> Bool {
-  require seats.size == max_lines
-
-  slot = slots[core]
-  seat = seats[core]
-  turn = Turn { core, request: slot.asked.request, reply: seat.reply }
-  0 <= slot.asked.since <= order.size
+spec fn has_seat(
+  slots: [Slot; max_lines],
+  order: [Turn],
+  core: Core,
+  asked: Asked,
+  seat: Seat,
+) -> Bool {
+  turn = Turn { core, request: asked.request, reply: seat.reply }
+  0 <= asked.since <= order.size
     and if seat.leader is some(leader) {
       slots[leader].phase == :outbound
         and 0 <= seat.at < slots[leader].party.size
         and slots[leader].party[seat.at] == turn
     } else {
-      slot.phase == :idle or (slot.asked.since <= seat.at < order.size and order[seat.at] == turn)
+      asked.since <= seat.at < order.size and order[seat.at] == turn
     }
 }
 
@@ -48,11 +54,10 @@ spec fn agrees_with_seat(slots: [Slot; max_lines], seats: [Seat], core: Core) ->
   slot = slots[core]
   seat = seats[core]
   match slot.phase {
-    :idle => seat.leader is none
     :outbound => seat.leader == core and seat.reply == 0
     :merged => seat.leader == seats[slot.split.link.keeper].leader
       and seat.reply == seats[slot.split.link.keeper].reply +% slot.split.offset
-    :returning => seat.leader is none and seat.reply == slot.reply
+    :returning | :idle => seat.leader is none and seat.reply == slot.reply
   }
 }
 
