@@ -20,17 +20,37 @@ pub data Run {
 }
 
 type Machine {
-  design: Design,
   network: Network,
   processors: [Processor; max_lines] = [Processor(); max_lines],
   results: [i32?; max_lines] = [none; max_lines],
-  running: LineSet = LineSet(),
+  running: LineSet,
   instructions: Int = 0,
   first_fault: CoreFault? = none,
 }
+  // A core that's waiting for a reply sends nothing more.
+  claim every core: Core {
+    if @running.has(core) {
+      core < @network.design.cores and not @network.is_waiting(core)
+    }
+  }
+  // No core is forgotten. Until there's a fault, each one runs, waits or has halted.
+  claim @first_fault is not none or every core in 0..@network.design.cores {
+    @running.has(u8(core)) or @network.is_waiting(u8(core)) or @results[core] is not none
+  }
+
+fn Machine.new(design: Design) -> Machine {
+  var running = LineSet()
+  for core in 0..design.cores {
+    invariant every each: Core { running.has(each) == (each < core) }
+
+    running.add(u8(core))
+  }
+
+  Machine { network: Network(design), running }
+}
 
 pub fn run(code: Program, design: Design, max_cycles: Cycles?) -> Run {
-  var machine = Machine { design, network: Network(design) }
+  var machine = Machine(design)
   ending = machine.run(code, max_cycles)
   Run {
     ending,
@@ -48,7 +68,6 @@ fn Machine.run(edit self, code: Program, max_cycles: Cycles?) -> Ending {
   // However the run ends, no request is left in flight.
   claim @network.is_idle()
 
-  for core in 0..@design.cores { @running.add(u8(core)) }
   var ending: Ending? = none
   while ending is none or not @network.is_idle() {
     @move_network()
@@ -69,7 +88,17 @@ fn Machine.ending(self, max_cycles: Cycles?) -> Ending? {
 }
 
 fn Machine.move_network(edit self) {
-  for core in @network.tick().members() {
+  answered = @network.tick()
+  for core in answered.members() {
+    invariant every each: Core {
+      if _rest.holds(each) { answered.has(each) }
+    }
+
+    invariant every each: Core {
+      @running.has(each)
+        == ((old @running).has(each) or (answered.has(each) and not _rest.holds(each)))
+    }
+
     @processors[core].receive(@network.reply_to(core))
     @running.add(core)
   }
@@ -78,7 +107,11 @@ fn Machine.move_network(edit self) {
 fn Machine.step_cores(edit self, code: Program) {
   @instructions += @running.size()
   for core in @running.members() {
-    match @processors[core].step(code, core, @design.cores) {
+    invariant every each: Core {
+      if _rest.holds(each) { @running.has(each) }
+    }
+
+    match @processors[core].step(code, core, @network.design.cores) {
       :ran => continue
       :sent(request) => @network.send(core, request)
       :halted(result) => @results[core] = result

@@ -6,9 +6,12 @@
 //
 // Within a cycle, the front of the traffic moves first. So a message crosses at most one layer, and
 // can take a place that was freed in the same cycle.
+part proofs/network
+
 import ./line_set { LineSet }
 import ./queues { Capacity, Lengths, Row }
-import ./requests { Memory, Request, Requests, Room }
+import ./requests { Asked, Memory, Phase, Request, Requests, Room }
+import ./serial { Turn }
 import ./wiring { Core, CoreCount, Layer, LayerCount, Line, max_layers, max_lines }
 
 pub type Cycles = Int where it >= 1
@@ -36,6 +39,10 @@ type Rows = [Row; max_layers + 1]
 type LayerSets = [LineSet; max_layers]
 
 fn empty_rows(queue_size: Capacity, first_row: RowIndex) -> Rows {
+  claim every row in result {
+    every core: Core { row.line_of(core) is none }
+  }
+
   var rows = [Row(queue_size); max_layers + 1]
   rows[first_row] = Row(1)
   rows
@@ -51,7 +58,7 @@ fn lower_inputs() -> LayerSets {
 }
 
 pub type Network {
-  design: Design,
+  pub readonly design: Design,
   layers: LayerCount,
   pub readonly now: Int = 0,
   requests: Requests,
@@ -70,9 +77,40 @@ pub type Network {
   delays: Delays = Delays {},
   merges: [Int; max_layers] = [0; max_layers],
   most_splits: [u16; max_layers] = [0; max_layers],
+  places: ProofOnly<List<Place>> =
+    proof_only(range_list(0, max_lines).map(_ => Place { phase: :idle, row: 0 })),
 }
+  claim @design.cores <= 1 << @layers
+  claim @places.size == max_lines and every core: Core { @is_placed(core) }
+  claim @in_flight == @places.count(place => place.phase != :idle)
+  // A request or a reply is in just one queue, which is on the route between its core and its bank.
+  claim every row in 0..=max_layers {
+    every core: Core {
+      @to_memory[row].line_of(core) == @due_line(core, :outbound, row)
+    }
+  }
+  claim every row in 0..=max_layers {
+    every core: Core {
+      @to_cores[row].line_of(core) == @due_line(core, :returning, row)
+    }
+  }
+  // A request that has merged is split off when its keeper's reply comes back.
+  claim every core: Core {
+    if @place(core).phase == :merged { @awaits_keeper(core) }
+  }
+  claim every lower: Core {
+    every upper: Core { @are_in_order(lower, upper) }
+  }
+
+// Whether a core has a request in flight.
+pub spec fn Network.is_waiting(self, core: Core) -> Bool { @place(core).phase != :idle }
+
+// A core's latest request.
+pub spec fn Network.asked(self, core: Core) -> Asked? { @requests.asked[core] }
 
 pub fn Network.new(design: Design) -> Network {
+  claim result.design == design and every core: Core { not result.is_waiting(core) }
+
   layers = wiring.layers_for(design.cores)
   Network {
     design,
@@ -83,44 +121,165 @@ pub fn Network.new(design: Design) -> Network {
   }
 }
 
-pub fn Network.is_idle(self) -> Bool { @in_flight == 0 }
+pub fn Network.is_idle(self) -> Bool {
+  claim result == every core: Core { not @is_waiting(core) }
+
+  @in_flight == 0
+}
 
 // Takes a request from a core that has none in flight. It starts to move in the next cycle.
 pub fn Network.send(edit self, core: Core, request: Request) {
   require core < @design.cores
+  proved require not @is_waiting(core)
+  claim @is_waiting(core) and @asked(core) == Asked { request, since: old @requests.order.size }
+  claim every other: Core {
+    other == core
+      or (@is_waiting(other) == (old self).is_waiting(other)
+        and @asked(other) == (old self).asked(other))
+  }
 
+  proof wiring.route_ends(core, request.address, @layers)
   @requests.begin(core, request)
   @to_memory[0].push(core, core, @now)
   @sent_at[core] = @now
   @in_flight += 1
+  @places = proof_only(@places.with_item_at(core, Place { phase: :outbound, row: 0 }))
 }
 
 // Runs the next cycle, and returns the cores that a reply reached.
 pub fn Network.tick(edit self) -> LineSet {
+  // A reply only reaches a core that's waiting for one, and nothing else ends its wait.
+  claim every core: Core {
+    if result.has(core) { (old self).is_waiting(core) }
+  }
+
+  claim every core: Core {
+    @is_waiting(core) == ((old self).is_waiting(core) and not result.has(core))
+  }
+
+  claim @requests.asked == old @requests.asked
+
   @now += 1
   if @is_idle() { return LineSet() }
 
-  answered = @to_cores[0].occupied
-  for core in answered.members() { @deliver_reply(core) }
-  for layer in 0..@layers { @run_layer(:to_cores, layer) }
-  for bank in @to_memory[@layers].occupied.members() { @run_bank(bank) }
-  for layer in reverse 0..@layers { @run_layer(:to_memory, layer) }
+  answered = @deliver_replies()
+  @move_replies()
+  @run_banks()
+  @move_requests()
   answered
 }
 
-// The reply to a core's last request, once it has come.
-pub fn Network.reply_to(self, core: Core) -> i32 { @requests.reply_to(core) }
+// The reply to a core's latest request, once it has come.
+pub fn Network.reply_to(self, core: Core) -> i32 {
+  claim if not @is_waiting(core) and @asked(core) is some(asked) {
+    serial.is_only_turn(@requests.order, asked.since, Turn {
+      core,
+      request: asked.request,
+      reply: result,
+    })
+  }
+
+  @requests.reply_to(core)
+}
+
+fn Network.deliver_replies(edit self) -> LineSet {
+  claim every core: Core {
+    if result.has(core) { (old self).is_waiting(core) }
+  }
+
+  claim every core: Core {
+    @is_waiting(core) == ((old self).is_waiting(core) and not result.has(core))
+  }
+
+  claim @requests.asked == old @requests.asked
+
+  arrived = @to_cores[0].occupied
+  for core in arrived.members() {
+    invariant every each: Core { @to_cores[0].occupied.has(each) == _rest.holds(each) }
+    invariant every each: Core {
+      if _rest.holds(each) { arrived.has(each) }
+    }
+
+    invariant every each: Core {
+      if arrived.has(each) and not _rest.holds(each) {
+        (old self).is_waiting(each) and not @is_waiting(each)
+      } else {
+        @is_waiting(each) == (old self).is_waiting(each)
+      }
+    }
+
+    invariant @requests.asked == old @requests.asked
+
+    @deliver_reply(core)
+  }
+
+  arrived
+}
+
+fn Network.move_replies(edit self) {
+  claim @follows(old self)
+
+  for layer in 0..@layers {
+    invariant @follows(old self)
+
+    @run_layer(:to_cores, layer)
+  }
+}
+
+fn Network.run_banks(edit self) {
+  claim @follows(old self)
+
+  for bank in @to_memory[@layers].occupied.members() {
+    invariant @follows(old self)
+
+    @run_bank(bank)
+  }
+}
+
+fn Network.move_requests(edit self) {
+  claim @follows(old self)
+
+  for layer in reverse 0..@layers {
+    invariant @follows(old self)
+
+    @run_layer(:to_memory, layer)
+  }
+}
 
 inline fn Network.deliver_reply(edit self, core: Core) {
-  if @to_cores[0].first(core) != core { panic("a reply reached the wrong core") }
+  proved require @to_cores[0].occupied.has(core)
+  claim (old self).is_waiting(core) and not @is_waiting(core)
+  claim every other: Core {
+    other == core or @is_waiting(other) == (old self).is_waiting(other)
+  }
+
+  claim every line: Line {
+    @to_cores[0].occupied.has(line) == (line != core and (old @to_cores)[0].occupied.has(line))
+  }
+
+  claim @requests.asked == old @requests.asked
+
+  proof if @to_cores[0].first(core) is some(first) {
+    wiring.route_ends(first, @requests.address(first), @layers)
+  }
+
+  prove @to_cores[0].first(core) == core
+  prove @to_cores[0].queue(core).size == 1 by {
+    second = @to_cores[0].queue(core).get(1) else core
+    wiring.route_ends(second, @requests.address(second), @layers)
+  }
+
   @to_cores[0].drop_first(core, @now)
   @requests.finish(core)
   @in_flight -= 1
+  @places = proof_only(@places.with_item_at(core, Place { phase: :idle, row: 0 }))
   @delays.record(@now - @sent_at[core])
 }
 
 // A bank starts on its next request once its last reply has left.
 inline fn Network.run_bank(edit self, bank: Line) {
+  claim @follows(old self)
+
   if not @to_cores[@layers].has_room(bank) { return }
   core = @to_memory[@layers].first(bank) else return
   dequeue_request(edit @to_memory, edit @stalled, @layers, bank, @now)
@@ -128,15 +287,21 @@ inline fn Network.run_bank(edit self, bank: Line) {
   @to_cores[@layers].push(bank, core, @now)
   @bank_started_at[bank] = @now
   @served += 1
+  @places = proof_only(@places.with_item_at(core, Place { phase: :returning, row: @layers }))
 }
 
 inline fn Network.run_layer(edit self, direction: Direction, layer: Layer) {
+  proved require layer < @layers
+  claim @follows(old self)
+
   waiting = match direction {
     :to_memory => @to_memory[layer].occupied.without(@stalled[layer])
     :to_cores => @to_cores[layer + 1].occupied
   }
 
   for line in waiting.members() {
+    invariant @follows(old self)
+
     other = wiring.partner(line, layer)
     if line < other or not waiting.has(other) { @run_switch(direction, layer, line) }
   }
@@ -144,6 +309,9 @@ inline fn Network.run_layer(edit self, direction: Direction, layer: Layer) {
 
 // An input keeps the turn until it has passed a message on, so neither input can starve the other.
 inline fn Network.run_switch(edit self, direction: Direction, layer: Layer, line: Line) {
+  proved require layer < @layers
+  claim @follows(old self)
+
   has_turn = @turns[Int(direction)][layer].has(line)
   first = if has_turn { line } else { wiring.partner(line, layer) }
   second = wiring.partner(first, layer)
@@ -157,6 +325,9 @@ inline fn Network.run_switch(edit self, direction: Direction, layer: Layer, line
 
 // Returns whether the first message on this input left it.
 inline fn Network.pass(edit self, direction: Direction, layer: Layer, line: Line) -> Bool {
+  proved require layer < @layers
+  claim @follows(old self)
+
   match direction {
     :to_memory => @pass_request(layer, line)
     :to_cores => @pass_reply(layer, line)
@@ -165,24 +336,50 @@ inline fn Network.pass(edit self, direction: Direction, layer: Layer, line: Line
 
 // A request that merges takes no place in the queue, so it can merge into a full one.
 inline fn Network.pass_request(edit self, layer: Layer, line: Line) -> Bool {
+  proved require layer < @layers
+  claim @follows(old self)
+
   core = @to_memory[layer].first(line) else return false
   address = @requests.address(core)
+  proof wiring.route_crosses(core, address, @layers, layer)
   exit = wiring.steer(line, layer, wiring.bank_of(address, @layers))
-  switch = wiring.switch_at(line, layer)
-  edit output = @to_memory[layer + 1]
-  if @requests.may_join(core, switch)
-      and output.first_where(exit, each => @requests.is_addition_to(each, address)) is some(keeper)
-      and @requests.merge(keeper, core, switch) {
-    @merges[layer] += 1
-    @most_splits[layer] = max(@most_splits[layer], @requests.splits_in(switch))
-  } else if output.has_room(exit) {
-    output.push(exit, core, @now)
-  } else {
+  if @requests.may_join(core, wiring.switch_at(line, layer))
+      and @to_memory[layer + 1].first_where(exit, each => @requests.is_addition_to(each, address))
+        is some(keeper)
+      and @merge_request(layer, line, keeper, core) {
+    return true
+  }
+
+  if not @to_memory[layer + 1].has_room(exit) {
     @stalled[layer].add(line)
     return false
   }
 
+  @to_memory[layer + 1].push(exit, core, @now)
   dequeue_request(edit @to_memory, edit @stalled, layer, line, @now)
+  @places = proof_only(@places.with_item_at(core, Place { phase: :outbound, row: layer + 1 }))
+  true
+}
+
+inline fn Network.merge_request(
+  edit self,
+  layer: Layer,
+  line: Line,
+  keeper: Core,
+  joiner: Core,
+) -> Bool {
+  proved require layer < @layers, @to_memory[layer].first(line) == joiner
+  proved require @to_memory[layer + 1].line_of(keeper) == @route(joiner, layer + 1)
+  claim @follows(old self)
+  claim result or identical(self, old self)
+
+  proof wiring.route_crosses(joiner, @requests.address(joiner), @layers, layer)
+  switch = wiring.switch_at(line, layer)
+  if not @requests.merge(keeper, joiner, switch) { return false }
+  dequeue_request(edit @to_memory, edit @stalled, layer, line, @now)
+  @merges[layer] += 1
+  @most_splits[layer] = max(@most_splits[layer], @requests.splits_in(switch))
+  @places = proof_only(@places.with_item_at(joiner, Place { phase: :merged, row: layer }))
   true
 }
 
@@ -204,10 +401,15 @@ inline fn wake_switch(edit stalled: LayerSets, layer: Layer, line: Line) {
 
 // A reply stays on its input until this switch has split off all of its joiners.
 inline fn Network.pass_reply(edit self, layer: Layer, line: Line) -> Bool {
+  proved require layer < @layers
+  claim @follows(old self)
+
   keeper = @to_cores[layer + 1].first(line) else return false
   if layer + 1 == @layers and @now - @bank_started_at[line] < @design.memory_cycles { return false }
 
   while @requests.next_split(keeper, wiring.switch_at(line, layer)) is some(joiner) {
+    invariant @follows(old self) and @to_cores[layer + 1].first(line) == keeper
+
     if not @split_off(layer, line, keeper, joiner) { return false }
   }
 
@@ -221,19 +423,35 @@ inline fn Network.split_off(
   keeper: Core,
   joiner: Core,
 ) -> Bool {
+  proved require layer < @layers, @to_cores[layer + 1].first(line) == keeper
+  proved require @requests.next_split(keeper, wiring.switch_at(line, layer)) == joiner
+  claim @follows(old self) and @to_cores[layer + 1].first(line) == keeper
+
+  prove @place(joiner).phase == :merged and @requests.link(joiner).keeper == keeper
+  prove @place(joiner).row == layer
+  proof wiring.route_crosses(joiner, @requests.address(joiner), @layers, layer)
   if not queue_reply(edit @to_cores[layer], layer, line, joiner, @now) { return false }
   @requests.split(keeper, joiner)
+  @places = proof_only(@places.with_item_at(joiner, Place { phase: :returning, row: layer }))
   wake_switch(edit @stalled, layer, line)
   true
 }
 
 inline fn Network.forward_reply(edit self, layer: Layer, line: Line, core: Core) -> Bool {
+  proved require layer < @layers, @to_cores[layer + 1].first(line) == core
+  proved require @requests.next_split(core, wiring.switch_at(line, layer)) is none
+  claim @follows(old self)
+
+  proof wiring.route_crosses(core, @requests.address(core), @layers, layer)
   if not queue_reply(edit @to_cores[layer], layer, line, core, @now) { return false }
   @to_cores[layer + 1].drop_first(line, @now)
+  @places = proof_only(@places.with_item_at(core, Place { phase: :returning, row: layer }))
   true
 }
 
 inline fn queue_reply(edit output: Row, layer: Layer, line: Line, core: Core, now: Int) -> Bool {
+  proved require output.line_of(core) is none
+
   exit = wiring.steer(line, layer, core)
   if not output.has_room(exit) { return false }
   output.push(exit, core, now)

@@ -80,6 +80,12 @@ spec fn Requests.follows(self, earlier: Requests) -> Bool {
     }
 }
 
+pub spec fn Requests.phase(self, core: Core) -> Phase { @slots[core].phase }
+
+// Where a merged request's split is remembered.
+pub spec fn Requests.link(self, joiner: Core) -> Link { @slots[joiner].split.link }
+pub spec fn Requests.switch_of(self, joiner: Core) -> Switch { @slots[joiner].split.switch }
+
 pub fn Requests.new(room: Room) -> Requests {
   Requests {
     room,
@@ -132,7 +138,24 @@ pub fn Requests.merge(edit self, keeper: Core, joiner: Core, switch: Switch) -> 
       and second.kind == :add
       and first.address == second.address
       and old @splits_held[switch] < @room)
-  claim if result { @splits_held[switch] == old @splits_held[switch] + 1 } else { self == old self }
+  claim if result {
+    @splits_held[switch] == old @splits_held[switch] + 1
+  } else {
+    identical(self, old self)
+  }
+
+  claim if result {
+    @phase(joiner) == :merged
+      and @switch_of(joiner) == switch
+      and @link(joiner) == Link { keeper, depth: (old @slots)[keeper].joiners.size }
+  }
+
+  claim every core: Core {
+    @address(core) == (old self).address(core)
+      and (core == joiner
+        or (@phase(core) == (old self).phase(core)
+          and @slots[core].split == (old @slots)[core].split))
+  }
 
   kept = @slots[keeper].request
   joining = @slots[joiner].request

@@ -49,6 +49,8 @@ pub fn steer(line: Line, layer: Layer, destination: Line) -> Line {
 }
 
 pub fn switch_at(line: Line, layer: Layer) -> Switch {
+  claim result / max_lines == layer
+
   u16(layer * max_lines + steer(line, layer, 0))
 }
 
@@ -71,4 +73,33 @@ pub proof fn replies_retrace_requests(core: Core, bank: Line, layers: LayerCount
   claim line_after(0, core, bank) == core and line_after(u8(layers), core, bank) == bank by bits
   claim steer(near, layer, bank) == far and steer(far, layer, core) == near by bits
   claim switch_at(near, layer) == switch_at(far, layer) by bits
+}
+
+// The line that a core's request for this address, or its reply, is on after this many layers.
+pub spec fn route(core: Core, address: u16, layers: LayerCount, crossed: Int) -> Line {
+  opaque
+  if 0 <= crossed <= layers {
+    line_after(u8(crossed), core, bank_of(address, layers))
+  } else {
+    core
+  }
+}
+
+pub proof fn route_ends(core: Core, address: u16, layers: LayerCount) {
+  require Int(core) < 1 << layers
+  claim route(core, address, layers, 0) == core
+  claim route(core, address, layers, layers) == bank_of(address, layers)
+
+  replies_retrace_requests(core, bank_of(address, layers), layers, 0)
+}
+
+pub proof fn route_crosses(core: Core, address: u16, layers: LayerCount, layer: Layer) {
+  require Int(core) < 1 << layers, layer < layers
+
+  spec near = route(core, address, layers, layer)
+  spec far = route(core, address, layers, layer + 1)
+  claim steer(near, layer, bank_of(address, layers)) == far and steer(far, layer, core) == near
+  claim switch_at(near, layer) == switch_at(far, layer)
+
+  replies_retrace_requests(core, bank_of(address, layers), layers, layer)
 }

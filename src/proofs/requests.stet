@@ -80,7 +80,7 @@ spec fn reseated(seats: [Seat], leader: Core, start: Seat) -> [Seat] {
 }
 
 // Whose stack a split is in, and how many are below it.
-spec data Link { keeper: Core, depth: Int }
+pub spec data Link { keeper: Core, depth: Int }
 
 spec fn Slot.waits_in(self, switch: Switch) -> Bool {
   @phase == :merged and @split.switch == switch
