@@ -4,6 +4,8 @@
 //
 // or else it defines a constant, as in `counter = 8`. A value adds and subtracts numbers and names,
 // and may add one register. A constant can only use the names that are defined above it.
+must not panic
+
 import ./program { Instruction, Op, Operand, Program, Register }
 
 // Lines count from 1.
@@ -156,7 +158,8 @@ fn parse_sum(text: Str, names: Names) -> Sum {
 fn parse_term(term: Str, names: Names) -> Number {
   if term.is_empty() { fail Problem { message: "a number or a name is missing" } }
   if not term[0].is_digit() {
-    return names.get(term) else fail Problem { message: "'{term}' isn't defined" }
+    value = names.get(term) else fail Problem { message: "'{term}' isn't defined" }
+    return Number.of(value) else fail Problem { message: "'{term}' isn't a number of 32 bits" }
   }
 
   digits = if term.strip_prefix("0x") is some(hex) {

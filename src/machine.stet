@@ -5,6 +5,7 @@ import ./network { Cycles, Design, Network, Traffic }
 import ./processor { Fault, Processor }
 import ./program { Program }
 import ./requests { Memory }
+import ./totals
 import ./wiring { Core, max_lines }
 
 pub data CoreFault { core: Core, position: Size, fault: Fault }
@@ -38,6 +39,10 @@ type Machine {
     @running.has(u8(core)) or @network.is_waiting(u8(core)) or @results[core] is not none
   }
 
+spec fn Machine.is_inside(self, code: Program) -> Bool {
+  every core: Core { @processors[core].position < code.instructions.size }
+}
+
 fn Machine.new(design: Design) -> Machine {
   var running = LineSet()
   for core in 0..design.cores {
@@ -50,6 +55,8 @@ fn Machine.new(design: Design) -> Machine {
 }
 
 pub fn run(code: Program, design: Design, max_cycles: Cycles?) -> Run {
+  claim never panics except [totals.too_large]
+
   var machine = Machine(design)
   ending = machine.run(code, max_cycles)
   Run {
@@ -63,6 +70,7 @@ pub fn run(code: Program, design: Design, max_cycles: Cycles?) -> Run {
 }
 
 fn Machine.run(edit self, code: Program, max_cycles: Cycles?) -> Ending {
+  proved require @is_inside(code)
   claim never allocates
 
   // However the run ends, no request is left in flight.
@@ -70,6 +78,8 @@ fn Machine.run(edit self, code: Program, max_cycles: Cycles?) -> Ending {
 
   var ending: Ending? = none
   while ending is none or not @network.is_idle() {
+    invariant @is_inside(code)
+
     @move_network()
     if ending is none {
       @step_cores(code)
@@ -88,6 +98,10 @@ fn Machine.ending(self, max_cycles: Cycles?) -> Ending? {
 }
 
 fn Machine.move_network(edit self) {
+  claim every core: Core {
+    @processors[core].position == (old @processors)[core].position
+  }
+
   answered = @network.tick()
   for core in answered.members() {
     invariant every each: Core {
@@ -105,8 +119,12 @@ fn Machine.move_network(edit self) {
 }
 
 fn Machine.step_cores(edit self, code: Program) {
-  @instructions += @running.size()
+  proved require @is_inside(code)
+  claim @is_inside(code)
+
+  totals.add(edit @instructions, @running.size())
   for core in @running.members() {
+    invariant @is_inside(code)
     invariant every each: Core {
       if _rest.holds(each) { @running.has(each) }
     }

@@ -1,4 +1,6 @@
 // The combnet command. Only this module reads or writes anything.
+must only panic explicitly
+
 import cli
 import io
 import ./assembler

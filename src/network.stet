@@ -9,10 +9,11 @@
 part proofs/network
 
 import ./line_set { LineSet }
-import ./queues { Capacity, Lengths, Row }
+import ./queues { Capacity, Lengths, Row, Time }
 import ./requests { Asked, Memory, Phase, Request, Requests, Room }
 import ./serial { Turn }
-import ./wiring { Core, CoreCount, Layer, LayerCount, Line, max_layers, max_lines }
+import ./totals
+import ./wiring { Core, CoreCount, Layer, LayerCount, Line, Switch, max_layers, max_lines }
 
 pub type Cycles = Int where it >= 1
 
@@ -24,12 +25,14 @@ pub data Delays { count: Int = 0, total: Int = 0, shortest: Int = 0, longest: In
 fn Delays.record(edit self, delay: Int) {
   @shortest = if @count == 0 { delay } else { min(@shortest, delay) }
   @longest = max(@longest, delay)
-  @count += 1
-  @total += delay
+  totals.add(edit @count, 1)
+  totals.add(edit @total, delay)
 }
 
 pub data LayerTraffic { merges: Int, most_splits: Int, to_memory: Lengths, to_cores: Lengths }
+
 pub data Traffic { served: Int, delays: Delays, layers: List<LayerTraffic> }
+  where layers.size <= max_layers
 
 type Direction = to_memory | to_cores
 type RowIndex = Int where 0 <= it <= max_layers
@@ -60,7 +63,7 @@ fn lower_inputs() -> LayerSets {
 pub type Network {
   pub readonly design: Design,
   layers: LayerCount,
-  pub readonly now: Int = 0,
+  pub readonly now: Time = 0,
   requests: Requests,
   to_memory: Rows,
   to_cores: Rows,
@@ -71,8 +74,8 @@ pub type Network {
   // switch has a free place in a queue or for a split. In a jam, that's nearly all of them.
   stalled: LayerSets = [LineSet(); max_layers],
   in_flight: Int = 0,
-  sent_at: [Int; max_lines] = [0; max_lines],
-  bank_started_at: [Int; max_lines] = [0; max_lines],
+  sent_at: [Time; max_lines] = [0; max_lines],
+  bank_started_at: [Time; max_lines] = [0; max_lines],
   served: Int = 0,
   delays: Delays = Delays {},
   merges: [Int; max_layers] = [0; max_layers],
@@ -124,6 +127,24 @@ pub fn Network.new(design: Design) -> Network {
 pub fn Network.is_idle(self) -> Bool {
   claim result == every core: Core { not @is_waiting(core) }
 
+  // An idle network holds no message, and every switch has all of its room back.
+  claim if result {
+    every row in 0..=max_layers {
+      @to_memory[row].occupied.is_empty() and @to_cores[row].occupied.is_empty()
+    }
+  }
+
+  claim if result {
+    every switch: Switch { @requests.splits_in(switch) == 0 }
+  }
+
+  prove every row in 0..=max_layers {
+    @in_flight != 0 or (@to_memory[row].occupied.is_empty() and @to_cores[row].occupied.is_empty())
+  } by {
+    @to_memory[row].is_empty_without_cores()
+    @to_cores[row].is_empty_without_cores()
+  }
+
   @in_flight == 0
 }
 
@@ -139,6 +160,11 @@ pub fn Network.send(edit self, core: Core, request: Request) {
   }
 
   proof wiring.route_ends(core, request.address, @layers)
+  proof if @to_memory[0].first(core) is some(first) {
+    wiring.route_ends(first, @requests.address(first), @layers)
+  }
+
+  prove @to_memory[0].has_room(core)
   @requests.begin(core, request)
   @to_memory[0].push(core, core, @now)
   @sent_at[core] = @now
@@ -159,7 +185,7 @@ pub fn Network.tick(edit self) -> LineSet {
 
   claim @requests.asked == old @requests.asked
 
-  @now += 1
+  @now = @now.checked_add(1) else totals.too_large()
   if @is_idle() { return LineSet() }
 
   answered = @deliver_replies()
@@ -286,7 +312,7 @@ inline fn Network.run_bank(edit self, bank: Line) {
   @requests.serve(core)
   @to_cores[@layers].push(bank, core, @now)
   @bank_started_at[bank] = @now
-  @served += 1
+  totals.add(edit @served, 1)
   @places = proof_only(@places.with_item_at(core, Place { phase: :returning, row: @layers }))
 }
 
@@ -377,7 +403,7 @@ inline fn Network.merge_request(
   switch = wiring.switch_at(line, layer)
   if not @requests.merge(keeper, joiner, switch) { return false }
   dequeue_request(edit @to_memory, edit @stalled, layer, line, @now)
-  @merges[layer] += 1
+  totals.add(edit @merges[layer], 1)
   @most_splits[layer] = max(@most_splits[layer], @requests.splits_in(switch))
   @places = proof_only(@places.with_item_at(joiner, Place { phase: :merged, row: layer }))
   true
@@ -388,7 +414,7 @@ inline fn dequeue_request(
   edit stalled: LayerSets,
   row: RowIndex,
   line: Line,
-  now: Int,
+  now: Time,
 ) {
   if row > 0 and not rows[row].has_room(line) { wake_switch(edit stalled, row - 1, line) }
   rows[row].drop_first(line, now)
@@ -449,7 +475,7 @@ inline fn Network.forward_reply(edit self, layer: Layer, line: Line, core: Core)
   true
 }
 
-inline fn queue_reply(edit output: Row, layer: Layer, line: Line, core: Core, now: Int) -> Bool {
+inline fn queue_reply(edit output: Row, layer: Layer, line: Line, core: Core, now: Time) -> Bool {
   proved require output.line_of(core) is none
 
   exit = wiring.steer(line, layer, core)

@@ -3,9 +3,11 @@
 // A core's message is in at most one queue, so the queues are linked lists through one table with
 // a place for each core. That fixed table is enough for queues of any size.
 import ./line_set { LineSet }
+import ./totals
 import ./wiring { Core, Line, max_lines }
 
 pub type Capacity = Int where 1 <= it <= max_lines
+pub type Time = Int where it >= 0  // in cycles
 
 data Queue {
   first: Core = 0,
@@ -55,6 +57,14 @@ pub spec fn Row.line_of(self, core: Core) -> Line? { @lines[core] }
 // A queue's messages, from the front.
 pub spec fn Row.queue(self, line: Line) -> [Core] { @queues[line].cores }
 
+pub proof fn Row.is_empty_without_cores(self) {
+  claim @occupied.is_empty() == every core: Core { @line_of(core) is none }
+
+  prove every line: Line {
+    if @occupied.has(line) { @line_of(@queues[line].first) == line }
+  }
+}
+
 pub fn Row.new(capacity: Capacity) -> Row {
   claim every core: Core { result.line_of(core) is none }
 
@@ -74,7 +84,7 @@ pub fn Row.first(self, line: Line) -> Core? {
   if @queues[line].size > 0 { @queues[line].first } else { none }
 }
 
-pub fn Row.push(edit self, line: Line, core: Core, now: Int) {
+pub fn Row.push(edit self, line: Line, core: Core, now: Time) {
   require @has_room(line)
   proved require @line_of(core) is none
   claim every each: Line {
@@ -92,12 +102,12 @@ pub fn Row.push(edit self, line: Line, core: Core, now: Int) {
   queue.size += 1
   @longest = max(@longest, queue.size)
   @occupied.add(line)
-  @waited[line] -= now
+  totals.add(edit @waited[line], -now)
   queue.cores = proof_only(queue.cores + [core])
   @lines = proof_only(@lines.with_item_at(core, line))
 }
 
-pub fn Row.drop_first(edit self, line: Line, now: Int) {
+pub fn Row.drop_first(edit self, line: Line, now: Time) {
   require @queues[line].size > 0
   claim every each: Line {
     @queue(each) == if each == line { (old self).queue(line)[1..] } else { (old self).queue(each) }
@@ -113,7 +123,7 @@ pub fn Row.drop_first(edit self, line: Line, now: Int) {
   queue.first = @behind[queue.first]
   queue.size -= 1
   if queue.size == 0 { @occupied.remove(line) }
-  @waited[line] += now
+  totals.add(edit @waited[line], now)
 }
 
 // Returns the match that's nearest the front of a queue.
@@ -140,7 +150,7 @@ pub fn Row.lengths(self) -> Lengths {
   var lengths = Lengths { longest: @longest }
   for waited in @waited {
     lengths.busiest_total = max(lengths.busiest_total, waited)
-    lengths.total += waited
+    totals.add(edit lengths.total, waited)
   }
 
   lengths

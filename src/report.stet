@@ -6,6 +6,7 @@ import ./network { Cycles, Delays, Design }
 import ./program { Program }
 import ./queues { Lengths }
 import ./requests { memory_words }
+import ./totals
 import ./wiring
 
 const values_per_row = 8
@@ -44,6 +45,8 @@ fn problem(ending: Ending) -> Text? {
 }
 
 pub fn Comparison.text(self) -> Text {
+  claim never panics except [totals.too_large]
+
   sections = [
     describe_design(@design),
     describe_run("With merging", @merged),
@@ -96,7 +99,7 @@ fn memory_table(memory: [i32]) -> Text {
   if rows.is_empty() { "every word is 0\n" } else { format_rows(rows) }
 }
 
-fn span(noun: Str, first: Int, count: Int) -> Text {
+fn span(noun: Str, first: Size, count: Size) -> Text {
   if count == 1 { "{noun} {first}:" } else { "{noun}s {first}-{first + count - 1}:" }
 }
 
@@ -122,7 +125,11 @@ fn layers_table(run: Run) -> Text {
 }
 
 fn length_cells(lengths: Lengths, queues: Int, cycles: Int) -> List<Text> {
-  [ratio(lengths.total, queues * cycles), ratio(lengths.busiest_total, cycles), "{lengths.longest}"]
+  [
+    ratio(lengths.total, queues.checked_mul(cycles) else totals.too_large()),
+    ratio(lengths.busiest_total, cycles),
+    "{lengths.longest}",
+  ]
 }
 
 fn summary(merged: Run, unmerged: Run) -> Text {
@@ -130,8 +137,8 @@ fn summary(merged: Run, unmerged: Run) -> Text {
     "", "cycles", "instructions", "requests", "  merged", "  served by memory", "shortest delay",
     "mean delay", "longest delay",
   ]
-  left = ["merging"] + totals(merged)
-  right = ["no merging"] + totals(unmerged)
+  left = ["merging"] + summary_cells(merged)
+  right = ["no merging"] + summary_cells(unmerged)
   var text = "== Summary ==\n"
     + format_rows(List.filled_by(labels.size, i => [labels[i], left[i], right[i]]))
   if merged.ending == :all_halted and unmerged.ending == :all_halted {
@@ -141,8 +148,11 @@ fn summary(merged: Run, unmerged: Run) -> Text {
   text
 }
 
-fn totals(run: Run) -> List<Text> {
-  merges = run.traffic.layers.sum(layer => layer.merges)
+fn summary_cells(run: Run) -> List<Text> {
+  claim result.size == 8
+
+  var merges = 0
+  for layer in run.traffic.layers { totals.add(edit merges, layer.merges) }
   counts = [run.cycles, run.instructions, run.traffic.delays.count, merges, run.traffic.served]
   counts.map(count => count.with_commas()) + delay_cells(run.traffic.delays)
 }
