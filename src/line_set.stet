@@ -55,10 +55,22 @@ pub spec fn Members.holds(self, line: Line) -> Bool {
   if line / 64 == @index { @word & bit(line) != 0 } else { line / 64 > @index and @set.has(line) }
 }
 
+// This gets smaller with each member that's visited.
+pub spec fn Members.measure(self) -> Int {
+  opaque
+
+  claim result >= 0
+
+  (max_lines / 64 - @index) * (1 << 64) + @word
+}
+
 pub Members is Iterator {
   // Goes in rising order.
   inline fn next(edit self) -> Line? {
-    claim if result is some(lowest) { (old self).holds(lowest) }
+    claim if result is some(lowest) {
+      (old self).holds(lowest) and @measure() < (old self).measure()
+    }
+
     claim every line: Line {
       if (old self).holds(line) { result is some(lowest) and lowest <= line }
     }
@@ -67,6 +79,7 @@ pub Members is Iterator {
 
     while @word == 0 {
       invariant every line: Line { @holds(line) == (old self).holds(line) }
+      invariant @measure() <= (old self).measure()
 
       @index = WordIndex.of(@index + 1) else return none
       @word = @set.words[@index]

@@ -76,18 +76,28 @@ fn Machine.run(edit self, code: Program, max_cycles: Cycles?) -> Ending {
   // However the run ends, no request is left in flight.
   claim @network.is_idle()
 
-  var ending: Ending? = none
-  while ending is none or not @network.is_idle() {
+  loop {
     invariant @is_inside(code)
 
     @move_network()
-    if ending is none {
-      @step_cores(code)
-      ending = @ending(max_cycles)
+    @step_cores(code)
+    if @ending(max_cycles) is some(ending) {
+      @drain()
+      return ending
     }
   }
+}
 
-  ending else never
+// Once the cores have stopped, every request that's still in flight is answered in the end.
+fn Machine.drain(edit self) {
+  claim @network.is_idle()
+  claim terminates
+
+  while not @network.is_idle() {
+    decreases (@network.moves_left(), @network.bank_cycles_left())
+
+    @move_network()
+  }
 }
 
 // A fault stops every core, since the others might wait forever for the one that failed.
@@ -102,8 +112,14 @@ fn Machine.move_network(edit self) {
     @processors[core].position == (old @processors)[core].position
   }
 
+  claim (old @network).is_idle()
+    or @network.is_ahead_of(old @network)
+    or (@network.moves_left() == (old @network).moves_left()
+      and @network.bank_cycles_left() < (old @network).bank_cycles_left())
+
   answered = @network.tick()
   for core in answered.members() {
+    decreases _rest.measure()
     invariant every each: Core {
       if _rest.holds(each) { answered.has(each) }
     }

@@ -104,12 +104,26 @@ pub type Network {
   claim every lower: Core {
     every upper: Core { @are_in_order(lower, upper) }
   }
+  // An input is only left alone while its switch has a full queue.
+  claim are_behind_full_queues(@stalled, @to_memory)
 
 // Whether a core has a request in flight.
 pub spec fn Network.is_waiting(self, core: Core) -> Bool { @place(core).phase != :idle }
 
 // A core's latest request.
 pub spec fn Network.asked(self, core: Core) -> Asked? { @requests.asked[core] }
+
+// The most moves that the requests in flight have yet to make.
+pub spec fn Network.moves_left(self) -> Int {
+  claim result >= 0
+
+  total_moves_left(@places)
+}
+
+// The cycles until every bank has finished what it has begun.
+pub spec fn Network.bank_cycles_left(self) -> Int {
+  max(latest(@bank_started_at) + @design.memory_cycles - @now, 0)
+}
 
 pub fn Network.new(design: Design) -> Network {
   claim result.design == design and every core: Core { not result.is_waiting(core) }
@@ -129,20 +143,11 @@ pub fn Network.is_idle(self) -> Bool {
 
   // An idle network holds no message, and every switch has all of its room back.
   claim if result {
-    every row in 0..=max_layers {
-      @to_memory[row].occupied.is_empty() and @to_cores[row].occupied.is_empty()
-    }
+    every row in 0..=max_layers { @to_memory[row].is_empty() and @to_cores[row].is_empty() }
   }
 
   claim if result {
     every switch: Switch { @requests.splits_in(switch) == 0 }
-  }
-
-  prove every row in 0..=max_layers {
-    @in_flight != 0 or (@to_memory[row].occupied.is_empty() and @to_cores[row].occupied.is_empty())
-  } by {
-    @to_memory[row].is_empty_without_cores()
-    @to_cores[row].is_empty_without_cores()
   }
 
   @in_flight == 0
@@ -169,7 +174,7 @@ pub fn Network.send(edit self, core: Core, request: Request) {
   @to_memory[0].push(core, core, @now)
   @sent_at[core] = @now
   @in_flight += 1
-  @places = proof_only(@places.with_item_at(core, Place { phase: :outbound, row: 0 }))
+  @places = proof_only(moved(@places, core, :outbound, 0))
 }
 
 // Runs the next cycle, and returns the cores that a reply reached.
@@ -185,6 +190,13 @@ pub fn Network.tick(edit self) -> LineSet {
 
   claim @requests.asked == old @requests.asked
 
+  // The network never locks up. Some request gets nearer to its reply, unless a bank is at work.
+  claim (old self).is_idle()
+    or @is_ahead_of(old self)
+    or (@moves_left() == (old self).moves_left()
+      and @bank_cycles_left() < (old self).bank_cycles_left())
+  claim terminates
+
   @now = @now.checked_add(1) else totals.too_large()
   if @is_idle() { return LineSet() }
 
@@ -192,6 +204,7 @@ pub fn Network.tick(edit self) -> LineSet {
   @move_replies()
   @run_banks()
   @move_requests()
+  proof if @has_empty_rows() { @is_idle_without_messages() }
   answered
 }
 
@@ -218,9 +231,11 @@ fn Network.deliver_replies(edit self) -> LineSet {
   }
 
   claim @requests.asked == old @requests.asked
+  claim @is_ahead_of(old self) or (@is_level_with(old self) and @to_cores[0].is_empty())
 
   arrived = @to_cores[0].occupied
   for core in arrived.members() {
+    decreases _rest.measure()
     invariant every each: Core { @to_cores[0].occupied.has(each) == _rest.holds(each) }
     invariant every each: Core {
       if _rest.holds(each) { arrived.has(each) }
@@ -235,6 +250,7 @@ fn Network.deliver_replies(edit self) -> LineSet {
     }
 
     invariant @requests.asked == old @requests.asked
+    invariant @is_ahead_of(old self) or @is_level_with(old self)
 
     @deliver_reply(core)
   }
@@ -245,8 +261,16 @@ fn Network.deliver_replies(edit self) -> LineSet {
 fn Network.move_replies(edit self) {
   claim @follows(old self)
 
+  spec is_clear = (old @to_cores)[0].is_empty() and (old self).bank_cycles_left() == 0
+  claim @is_ahead_of(old self)
+    or not is_clear
+    or every row in 0..=@layers { @to_cores[row].is_empty() }
+
   for layer in 0..@layers {
     invariant @follows(old self)
+    invariant @is_ahead_of(old self)
+      or not is_clear
+      or every row in 0..=layer { @to_cores[row].is_empty() }
 
     @run_layer(:to_cores, layer)
   }
@@ -254,9 +278,16 @@ fn Network.move_replies(edit self) {
 
 fn Network.run_banks(edit self) {
   claim @follows(old self)
+  claim @is_ahead_of(old self)
+    or not @to_cores[@layers].is_empty()
+    or @to_memory[@layers].is_empty()
 
   for bank in @to_memory[@layers].occupied.members() {
+    decreases _rest.measure()
     invariant @follows(old self)
+    invariant @is_ahead_of(old self)
+      or not @to_cores[@layers].is_empty()
+      or every line: Line { _rest.holds(line) == @to_memory[@layers].occupied.has(line) }
 
     @run_bank(bank)
   }
@@ -264,9 +295,15 @@ fn Network.run_banks(edit self) {
 
 fn Network.move_requests(edit self) {
   claim @follows(old self)
+  claim @is_ahead_of(old self)
+    or not @to_memory[@layers].is_empty()
+    or every row in 0..=@layers { @to_memory[row].is_empty() }
 
   for layer in reverse 0..@layers {
     invariant @follows(old self)
+    invariant @is_ahead_of(old self)
+      or not @to_memory[@layers].is_empty()
+      or every row in layer..=@layers { @to_memory[row].is_empty() }
 
     @run_layer(:to_memory, layer)
   }
@@ -283,7 +320,7 @@ inline fn Network.deliver_reply(edit self, core: Core) {
     @to_cores[0].occupied.has(line) == (line != core and (old @to_cores)[0].occupied.has(line))
   }
 
-  claim @requests.asked == old @requests.asked
+  claim @requests.asked == old @requests.asked and @is_ahead_of(old self)
 
   proof if @to_cores[0].first(core) is some(first) {
     wiring.route_ends(first, @requests.address(first), @layers)
@@ -298,13 +335,16 @@ inline fn Network.deliver_reply(edit self, core: Core) {
   @to_cores[0].drop_first(core, @now)
   @requests.finish(core)
   @in_flight -= 1
-  @places = proof_only(@places.with_item_at(core, Place { phase: :idle, row: 0 }))
+  @places = proof_only(moved(@places, core, :idle, 0))
   @delays.record(@now - @sent_at[core])
 }
 
 // A bank starts on its next request once its last reply has left.
 inline fn Network.run_bank(edit self, bank: Line) {
   claim @follows(old self)
+  claim @is_ahead_of(old self)
+    or not @to_cores[@layers].is_empty()
+    or not @to_memory[@layers].occupied.has(bank)
 
   if not @to_cores[@layers].has_room(bank) { return }
   core = @to_memory[@layers].first(bank) else return
@@ -313,20 +353,30 @@ inline fn Network.run_bank(edit self, bank: Line) {
   @to_cores[@layers].push(bank, core, @now)
   @bank_started_at[bank] = @now
   totals.add(edit @served, 1)
-  @places = proof_only(@places.with_item_at(core, Place { phase: :returning, row: @layers }))
+  @places = proof_only(moved(@places, core, :returning, @layers))
 }
 
 inline fn Network.run_layer(edit self, direction: Direction, layer: Layer) {
   proved require layer < @layers
   claim @follows(old self)
+  claim @is_ahead_of(old self)
+    or not @is_clear(direction, layer)
+    or @inputs(direction, layer).is_empty()
 
   waiting = match direction {
     :to_memory => @to_memory[layer].occupied.without(@stalled[layer])
     :to_cores => @to_cores[layer + 1].occupied
   }
 
+  proof empty_row_stalls_nothing(@stalled, @to_memory, layer)
+  proof wiring.partners_pair_up(layer)
   for line in waiting.members() {
+    decreases _rest.measure()
     invariant @follows(old self)
+    invariant @is_ahead_of(old self) or not @is_clear(direction, layer) or every each: Line {
+      _rest.holds(each) == waiting.has(each)
+        and waiting.has(each) == @inputs(direction, layer).has(each)
+    }
 
     other = wiring.partner(line, layer)
     if line < other or not waiting.has(other) { @run_switch(direction, layer, line) }
@@ -337,7 +387,9 @@ inline fn Network.run_layer(edit self, direction: Direction, layer: Layer) {
 inline fn Network.run_switch(edit self, direction: Direction, layer: Layer, line: Line) {
   proved require layer < @layers
   claim @follows(old self)
+  claim @is_ahead_of(old self) or not @can_pass(direction, layer, line)
 
+  proof wiring.partners_pair_up(layer)
   has_turn = @turns[Int(direction)][layer].has(line)
   first = if has_turn { line } else { wiring.partner(line, layer) }
   second = wiring.partner(first, layer)
@@ -353,6 +405,7 @@ inline fn Network.run_switch(edit self, direction: Direction, layer: Layer, line
 inline fn Network.pass(edit self, direction: Direction, layer: Layer, line: Line) -> Bool {
   proved require layer < @layers
   claim @follows(old self)
+  claim @is_ahead_of(old self) or not @can_pass(direction, layer, line)
 
   match direction {
     :to_memory => @pass_request(layer, line)
@@ -364,6 +417,7 @@ inline fn Network.pass(edit self, direction: Direction, layer: Layer, line: Line
 inline fn Network.pass_request(edit self, layer: Layer, line: Line) -> Bool {
   proved require layer < @layers
   claim @follows(old self)
+  claim @is_ahead_of(old self) or not @can_pass(:to_memory, layer, line)
 
   core = @to_memory[layer].first(line) else return false
   address = @requests.address(core)
@@ -376,6 +430,23 @@ inline fn Network.pass_request(edit self, layer: Layer, line: Line) -> Bool {
     return true
   }
 
+  @forward_request(layer, line, exit, core)
+}
+
+inline fn Network.forward_request(
+  edit self,
+  layer: Layer,
+  line: Line,
+  exit: Line,
+  core: Core,
+) -> Bool {
+  proved require layer < @layers,
+    @to_memory[layer].first(line) == core,
+    exit == @route(core, layer + 1)
+  proved require exit == line or exit == wiring.partner(line, layer)
+  claim @follows(old self)
+  claim @is_ahead_of(old self) or not @to_memory[layer + 1].is_empty()
+
   if not @to_memory[layer + 1].has_room(exit) {
     @stalled[layer].add(line)
     return false
@@ -383,7 +454,7 @@ inline fn Network.pass_request(edit self, layer: Layer, line: Line) -> Bool {
 
   @to_memory[layer + 1].push(exit, core, @now)
   dequeue_request(edit @to_memory, edit @stalled, layer, line, @now)
-  @places = proof_only(@places.with_item_at(core, Place { phase: :outbound, row: layer + 1 }))
+  @places = proof_only(moved(@places, core, :outbound, layer + 1))
   true
 }
 
@@ -396,16 +467,22 @@ inline fn Network.merge_request(
 ) -> Bool {
   proved require layer < @layers, @to_memory[layer].first(line) == joiner
   proved require @to_memory[layer + 1].line_of(keeper) == @route(joiner, layer + 1)
+  proved require keeper != joiner
   claim @follows(old self)
-  claim result or identical(self, old self)
+  claim if result { @is_ahead_of(old self) } else { identical(self, old self) }
 
   proof wiring.route_crosses(joiner, @requests.address(joiner), @layers, layer)
+  prove @place(keeper).phase == :outbound and @place(keeper).row == layer + 1
+  prove @place(joiner).phase == :outbound and @place(joiner).row == layer
   switch = wiring.switch_at(line, layer)
   if not @requests.merge(keeper, joiner, switch) { return false }
   dequeue_request(edit @to_memory, edit @stalled, layer, line, @now)
   totals.add(edit @merges[layer], 1)
   @most_splits[layer] = max(@most_splits[layer], @requests.splits_in(switch))
-  @places = proof_only(@places.with_item_at(joiner, Place { phase: :merged, row: layer }))
+  @places = proof_only(moved(@places, joiner, :merged, layer))
+  prove every core: Core { @requests.address(core) == (old @requests).address(core) }
+  prove every core: Core { core == joiner or @place(core) == (old self).place(core) }
+  prove @place(joiner).phase == :merged
   true
 }
 
@@ -416,6 +493,20 @@ inline fn dequeue_request(
   line: Line,
   now: Time,
 ) {
+  proved require are_behind_full_queues(stalled, rows)
+  claim are_behind_full_queues(stalled, rows)
+  claim every index in 0..=max_layers {
+    every core: Core {
+      rows[index].line_of(core)
+        == if index == row and core == (old rows)[row].first(line) {
+          none
+        } else {
+          (old rows)[index].line_of(core)
+        }
+    }
+  }
+
+  proof if row > 0 { wiring.partners_pair_up(row - 1) }
   if row > 0 and not rows[row].has_room(line) { wake_switch(edit stalled, row - 1, line) }
   rows[row].drop_first(line, now)
 }
@@ -429,12 +520,14 @@ inline fn wake_switch(edit stalled: LayerSets, layer: Layer, line: Line) {
 inline fn Network.pass_reply(edit self, layer: Layer, line: Line) -> Bool {
   proved require layer < @layers
   claim @follows(old self)
+  claim @is_ahead_of(old self) or not @can_pass(:to_cores, layer, line)
 
   keeper = @to_cores[layer + 1].first(line) else return false
   if layer + 1 == @layers and @now - @bank_started_at[line] < @design.memory_cycles { return false }
 
   while @requests.next_split(keeper, wiring.switch_at(line, layer)) is some(joiner) {
     invariant @follows(old self) and @to_cores[layer + 1].first(line) == keeper
+    decreases @moves_left()
 
     if not @split_off(layer, line, keeper, joiner) { return false }
   }
@@ -452,13 +545,14 @@ inline fn Network.split_off(
   proved require layer < @layers, @to_cores[layer + 1].first(line) == keeper
   proved require @requests.next_split(keeper, wiring.switch_at(line, layer)) == joiner
   claim @follows(old self) and @to_cores[layer + 1].first(line) == keeper
+  claim if result { @is_ahead_of(old self) } else { not @to_cores[layer].is_empty() }
 
   prove @place(joiner).phase == :merged and @requests.link(joiner).keeper == keeper
   prove @place(joiner).row == layer
   proof wiring.route_crosses(joiner, @requests.address(joiner), @layers, layer)
   if not queue_reply(edit @to_cores[layer], layer, line, joiner, @now) { return false }
   @requests.split(keeper, joiner)
-  @places = proof_only(@places.with_item_at(joiner, Place { phase: :returning, row: layer }))
+  @places = proof_only(moved(@places, joiner, :returning, layer))
   wake_switch(edit @stalled, layer, line)
   true
 }
@@ -467,11 +561,12 @@ inline fn Network.forward_reply(edit self, layer: Layer, line: Line, core: Core)
   proved require layer < @layers, @to_cores[layer + 1].first(line) == core
   proved require @requests.next_split(core, wiring.switch_at(line, layer)) is none
   claim @follows(old self)
+  claim if result { @is_ahead_of(old self) } else { not @to_cores[layer].is_empty() }
 
   proof wiring.route_crosses(core, @requests.address(core), @layers, layer)
   if not queue_reply(edit @to_cores[layer], layer, line, core, @now) { return false }
   @to_cores[layer + 1].drop_first(line, @now)
-  @places = proof_only(@places.with_item_at(core, Place { phase: :returning, row: layer }))
+  @places = proof_only(moved(@places, core, :returning, layer))
   true
 }
 

@@ -57,18 +57,24 @@ pub spec fn Row.line_of(self, core: Core) -> Line? { @lines[core] }
 // A queue's messages, from the front.
 pub spec fn Row.queue(self, line: Line) -> [Core] { @queues[line].cores }
 
-pub proof fn Row.is_empty_without_cores(self) {
-  claim @occupied.is_empty() == every core: Core { @line_of(core) is none }
-
-  prove every line: Line {
-    if @occupied.has(line) { @line_of(@queues[line].first) == line }
-  }
-}
-
 pub fn Row.new(capacity: Capacity) -> Row {
   claim every core: Core { result.line_of(core) is none }
 
   Row { capacity }
+}
+
+pub fn Row.is_empty(self) -> Bool {
+  claim result == every core: Core { @line_of(core) is none }
+  claim result == every line: Line { not @occupied.has(line) }
+  claim if result {
+    every line: Line { @has_room(line) }
+  }
+
+  prove every line: Line {
+    if @occupied.has(line) { @line_of(@queues[line].first) == line }
+  }
+
+  @occupied.is_empty()
 }
 
 pub fn Row.has_room(self, line: Line) -> Bool {
@@ -145,7 +151,7 @@ pub inline fn Row.first_where(self, line: Line, matches: fn(Core) -> Bool) -> Co
 pub data Lengths { longest: Int = 0, busiest_total: Int = 0, total: Int = 0 }
 
 pub fn Row.lengths(self) -> Lengths {
-  require @occupied.is_empty()
+  require @is_empty()
 
   var lengths = Lengths { longest: @longest }
   for waited in @waited {

@@ -41,6 +41,12 @@ pub fn bank_of(address: u16, layers: LayerCount) -> Line {
 // Returns the other line of the switch that this line meets in this layer.
 pub fn partner(line: Line, layer: Layer) -> Line { line ^ (u8(1) << layer) }
 
+pub proof fn partners_pair_up(layer: Layer) {
+  claim every line: Line {
+    partner(line, layer) != line and partner(partner(line, layer), layer) == line
+  }
+}
+
 // Returns the line on which a message leaves a layer, in either direction.
 pub fn steer(line: Line, layer: Layer, destination: Line) -> Line {
   claim result == line or result == partner(line, layer) by bits

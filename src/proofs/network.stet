@@ -42,11 +42,122 @@ spec fn Network.are_in_order(self, lower: Core, upper: Core) -> Bool {
     or @place(lower).row <= @place(upper).row
 }
 
-// What a move inside the network leaves alone.
+// What a move inside the network leaves alone. It never sets a request back, either.
 spec fn Network.follows(self, earlier: Network) -> Bool {
   @layers == earlier.layers
     and @design == earlier.design
     and @now == earlier.now
+    and (@is_ahead_of(earlier) or @is_level_with(earlier))
     and @requests.asked == earlier.requests.asked
     and every core: Core { @is_waiting(core) == earlier.is_waiting(core) }
+}
+
+// Why it never locks up: the message that's furthest on has only empty queues in front of it.
+spec fn Place.moves_left(self) -> Int {
+  claim result >= 0
+
+  max(
+    match @phase {
+      :idle => 0
+      :returning => @row + 1
+      :merged => @row + 2
+      :outbound => 2 * max_layers + 2 - @row
+    },
+    0,
+  )
+}
+
+spec fn total_moves_left(places: [Place]) -> Int {
+  opaque
+
+  claim result >= 0
+
+  places.sum(place => place.moves_left())
+}
+
+spec fn moved(places: [Place], core: Core, phase: Phase, row: Int) -> [Place] {
+  require places.size == max_lines
+  claim total_moves_left(result)
+    == total_moves_left(places) - places[core].moves_left() + Place { phase, row }.moves_left()
+
+  places.with_item_at(core, Place { phase, row })
+}
+
+pub spec fn Network.is_ahead_of(self, earlier: Network) -> Bool {
+  @moves_left() < earlier.moves_left()
+}
+
+spec fn Network.is_level_with(self, earlier: Network) -> Bool {
+  @moves_left() == earlier.moves_left()
+    and identical(@to_memory, earlier.to_memory)
+    and identical(@to_cores, earlier.to_cores)
+    and identical(@bank_started_at, earlier.bank_started_at)
+}
+
+spec fn are_behind_full_queues(stalled: LayerSets, rows: Rows) -> Bool {
+  opaque
+  every layer in 0..max_layers {
+    every line: Line {
+      not stalled[layer].has(line)
+        or not rows[layer + 1].has_room(line)
+        or not rows[layer + 1].has_room(wiring.partner(line, layer))
+    }
+  }
+}
+
+proof fn empty_row_stalls_nothing(stalled: LayerSets, rows: Rows, layer: Layer) {
+  require are_behind_full_queues(stalled, rows)
+  claim if rows[layer + 1].is_empty() {
+    every line: Line { not stalled[layer].has(line) }
+  }
+}
+
+spec fn latest(times: [Time]) -> Int {
+  opaque
+
+  claim every time in times { time <= result }
+
+  times.max() else 0
+}
+
+spec fn Network.inputs(self, direction: Direction, layer: Layer) -> LineSet {
+  match direction {
+    :to_memory => @to_memory[layer].occupied
+    :to_cores => @to_cores[layer + 1].occupied
+  }
+}
+
+// Nothing is in the way of a message that's about to cross this layer.
+spec fn Network.is_clear(self, direction: Direction, layer: Layer) -> Bool {
+  match direction {
+    :to_memory => @to_memory[layer + 1].is_empty()
+    :to_cores => @to_cores[layer].is_empty() and @bank_cycles_left() == 0
+  }
+}
+
+spec fn Network.can_pass(self, direction: Direction, layer: Layer, line: Line) -> Bool {
+  @is_clear(direction, layer) and @inputs(direction, layer).has(line)
+}
+
+spec fn Network.has_empty_rows(self) -> Bool {
+  every row in 0..=@layers { @to_memory[row].is_empty() and @to_cores[row].is_empty() }
+}
+
+// A request that has merged has a keeper further on, and the last of those is in a queue.
+proof fn Network.has_no_request(self, core: Core) {
+  require @has_empty_rows()
+  claim not @is_waiting(core)
+  decreases max(max_layers - @place(core).row, 0)
+
+  place = @place(core)
+  if place.phase == :merged { @has_no_request(@requests.link(core).keeper) }
+  if place.phase != :idle {
+    prove @to_memory[place.row].is_empty() and @to_cores[place.row].is_empty()
+    prove @to_memory[place.row].line_of(core) is none and @to_cores[place.row].line_of(core) is none
+  }
+}
+
+proof fn Network.is_idle_without_messages(self) {
+  require @has_empty_rows()
+  claim every core: Core { not @is_waiting(core) } by { @has_no_request(core) }
 }
