@@ -54,7 +54,7 @@ fn Machine.new(design: Design) -> Machine {
   Machine { network: Network(design), running }
 }
 
-pub fn run(code: Program, design: Design, max_cycles: Cycles?) -> Run {
+pub fn run(code: Program, design: Design, max_cycles: Cycles?) -> Run uses nothing {
   claim never panics except [totals.too_large]
 
   var machine = Machine(design)
@@ -75,6 +75,9 @@ fn Machine.run(edit self, code: Program, max_cycles: Cycles?) -> Ending {
 
   // However the run ends, no request is left in flight.
   claim @network.is_idle()
+  claim if result == :all_halted {
+    every core in 0..@network.design.cores { @results[core] is not none }
+  }
 
   loop {
     invariant @is_inside(code)
@@ -92,6 +95,7 @@ fn Machine.run(edit self, code: Program, max_cycles: Cycles?) -> Ending {
 fn Machine.drain(edit self) {
   claim @network.is_idle()
   claim terminates
+  claim @network.design == old @network.design
 
   while not @network.is_idle() {
     decreases (@network.moves_left(), @network.bank_cycles_left())
@@ -108,8 +112,14 @@ fn Machine.ending(self, max_cycles: Cycles?) -> Ending? {
 }
 
 fn Machine.move_network(edit self) {
+  // A core whose wait ends is given its own reply, and the others are left alone.
   claim every core: Core {
-    @processors[core].position == (old @processors)[core].position
+    if (old @network).is_waiting(core) and not @network.is_waiting(core) {
+      @processors[core].has_received(@network.reply_to(core))
+        and @processors[core].position == (old @processors)[core].position
+    } else {
+      @processors[core] == (old @processors)[core]
+    }
   }
 
   claim (old @network).is_idle()
@@ -125,8 +135,14 @@ fn Machine.move_network(edit self) {
     }
 
     invariant every each: Core {
-      @running.has(each)
-        == ((old @running).has(each) or (answered.has(each) and not _rest.holds(each)))
+      if answered.has(each) and not _rest.holds(each) {
+        @running.has(each)
+          and @processors[each].has_received(@network.reply_to(each))
+          and @processors[each].position == (old @processors)[each].position
+      } else {
+        @running.has(each) == (old @running).has(each)
+          and @processors[each] == (old @processors)[each]
+      }
     }
 
     @processors[core].receive(@network.reply_to(core))

@@ -42,6 +42,7 @@ type Rows = [Row; max_layers + 1]
 type LayerSets = [LineSet; max_layers]
 
 fn empty_rows(queue_size: Capacity, first_row: RowIndex) -> Rows {
+  claim are_within(result, queue_size)
   claim every row in result {
     every core: Core { row.line_of(core) is none }
   }
@@ -84,6 +85,9 @@ pub type Network {
     proof_only(range_list(0, max_lines).map(_ => Place { phase: :idle, row: 0 })),
 }
   claim @design.cores <= 1 << @layers
+  // The limits that the rows and the switches keep to are the design's.
+  claim @requests.room == @design.split_room
+  claim are_within(@to_memory, @design.queue_size) and are_within(@to_cores, @design.queue_size)
   claim @places.size == max_lines and every core: Core { @is_placed(core) }
   claim @in_flight == @places.count(place => place.phase != :idle)
   // A request or a reply is in just one queue, which is on the route between its core and its bank.
@@ -106,6 +110,10 @@ pub type Network {
   }
   // An input is only left alone while its switch has a full queue.
   claim are_behind_full_queues(@stalled, @to_memory)
+
+spec fn are_within(rows: Rows, queue_size: Capacity) -> Bool {
+  every row in rows { row.capacity <= queue_size }
+}
 
 // Whether a core has a request in flight.
 pub spec fn Network.is_waiting(self, core: Core) -> Bool { @place(core).phase != :idle }

@@ -22,7 +22,16 @@ fn Processor.write(edit self, register: Register, value: i32) {
   @registers[0] = 0
 }
 
-pub fn Processor.receive(edit self, reply: i32) { @write(@reply_register, reply) }
+// Whether the reply is in the register that the last request named, unless that's r0.
+pub spec fn Processor.has_received(self, reply: i32) -> Bool {
+  @reply_register == 0 or @registers[@reply_register] == reply
+}
+
+pub fn Processor.receive(edit self, reply: i32) {
+  claim @has_received(reply)
+
+  @write(@reply_register, reply)
+}
 
 pub inline fn Processor.step(edit self, code: Program, core: Core, cores: CoreCount) -> Outcome {
   require @position < code.instructions.size

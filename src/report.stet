@@ -13,7 +13,7 @@ const values_per_row = 8
 
 pub data Comparison { design: Design, merged: Run, unmerged: Run }
 
-pub fn compare(code: Program, design: Design, max_cycles: Cycles?) -> Comparison {
+pub fn compare(code: Program, design: Design, max_cycles: Cycles?) -> Comparison uses nothing {
   runs = parallel.map(
     [design, Design { ..design, split_room: 0 }],
     each => machine.run(code, each, max_cycles),
@@ -44,7 +44,7 @@ fn problem(ending: Ending) -> Text? {
   }
 }
 
-pub fn Comparison.text(self) -> Text {
+pub fn Comparison.text(self) -> Text uses nothing {
   claim never panics except [totals.too_large]
 
   sections = [

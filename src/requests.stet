@@ -46,7 +46,7 @@ data Slot {
 pub spec data Asked { request: Request, since: Int }
 
 pub type Requests {
-  room: Room,
+  pub readonly room: Room,
   slots: [Slot; max_lines],
   splits_held: [u16; switch_limit],
   memory: Box<Memory>,
