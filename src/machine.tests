@@ -1,5 +1,7 @@
-import ./program { Instruction }
-import ./requests { Room }
+import random
+import ./plain_network { PlainNetwork }
+import ./program { Instruction, Op }
+import ./requests { Room, memory_words }
 import ./wiring { CoreCount }
 
 fn design_for(cores: CoreCount, split_room: Room) -> Design {
@@ -66,4 +68,112 @@ test "any program runs without a crash, and each request is served or merged" (
 
   traffic = run(Program(instructions), design_for(cores, split_room), 300).traffic
   expect traffic.served + traffic.layers.sum(layer => layer.merges) == traffic.delays.count
+}
+
+// Runs the real cores on the plain network, and looks at every core in every cycle.
+fn plain_run(code: Program, design: Design, max_cycles: Int) -> Run {
+  var network = PlainNetwork(design), processors = List.filled(design.cores, Processor())
+  var results = List<i32?>(), waiting = Set<Int>(), faults = List<CoreFault>()
+  var cycles = 0, instructions = 0, has_stopped = false
+  results.grow_to(design.cores, none)
+  while not has_stopped or not waiting.is_empty() {
+    cycles += 1
+    for (core, reply) in network.tick() {
+      expect waiting.swap_remove(core)
+      processors[core].receive(reply)
+    }
+
+    for core in 0..design.cores {
+      if has_stopped or waiting.has(core) or results[core] is not none { continue }
+      instructions += 1
+      match processors[core].step(code, u8(core), design.cores) {
+        :ran => {}
+        :sent(request) => {
+          network.send(core, request)
+          _ = waiting.add(core)
+        }
+        :halted(result) => results[core] = result
+        :faulted(fault) =>
+          faults.push(CoreFault { core: u8(core), position: processors[core].position, fault })
+      }
+    }
+
+    has_stopped = cycles >= max_cycles or not faults.is_empty() or not results.has(none)
+  }
+
+  var memory: Box<Memory> = Box.of([0; memory_words])
+  for address, word in network.memory { memory.value[address] = word }
+  ending = if faults.first() is some(fault) {
+    Ending.faulted(fault)
+  } else if results.has(none) {
+    :out_of_cycles
+  } else {
+    :all_halted
+  }
+
+  Run { ending, cycles, instructions, results, traffic: network.traffic(), memory }
+}
+
+const busy_ops: List<Op> = [
+  :fetch_and_add,
+  :fetch_and_add,
+  :fetch_and_add,
+  :fetch_and_add,
+  :load,
+  :store,
+  :add,
+  :bit_and,
+  :remainder,
+  :jump_if_less,
+  :jump_if_equal,
+]
+
+// Generated instructions nearly all fault at once. These use a few words, and branch on the
+// replies.
+fn busy_program(seed: u32) -> Program {
+  var rng = random.new(seed), instructions: List<Instruction> = [Instruction { op: :core, d: 1 }]
+  size = 2 + rng.below(12)
+  while instructions.size < size {
+    op = busy_ops[rng.below(busy_ops.size)]
+    instructions.push(Instruction {
+      op,
+      d: u8(2 + rng.below(2)),
+      a: u8(rng.below(4)),
+      b: if rng.below(3) == 0 { u8(rng.below(4)) } else { 0 },
+      n: if op.operands.has(:target) {
+        i32(rng.below(size + 1))
+      } else {
+        [i32(0), 1, 1, 1, 257][rng.below(5)]
+      },
+    })
+  }
+
+  Program(instructions + [Instruction { op: :halt, b: 2 }])
+}
+
+type Small = Int where 1 <= it <= 3
+
+test "a whole run agrees with a plain one" (
+  cores: SomeCores,
+  queue_size: Small,
+  room: Small,
+  memory_cycles: Small,
+  seed: u32,
+) {
+  code = busy_program(seed)
+  design = Design { cores, queue_size, split_room: room - 1, memory_cycles }
+  expect run(code, design, 150) == plain_run(code, design, 150)
+}
+
+test "so do runs that halt, fault and reach the cycle limit" {
+  design = Design { cores: 11, queue_size: 2, split_room: 2, memory_cycles: 2 }
+  var endings = List<Ending>()
+  for seed in 0..40 {
+    done = run(busy_program(u32(seed)), design, 150)
+    expect done == plain_run(busy_program(u32(seed)), design, 150)
+    endings.push(done.ending)
+  }
+
+  expect endings.has(:all_halted) and endings.has(:out_of_cycles)
+  expect endings.any(ending => ending is :faulted(_))
 }
