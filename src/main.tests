@@ -73,6 +73,13 @@ test "each option reaches the machine" with scenarios {
   })
 }
 
+test "the largest options reach the machine" with scenarios {
+  with_program(take_a_number, () => {
+    text = run_command("run in -n 256 --queue-size 256 --split-room 256").stdout
+    expect text.starts_with("256 cores, 8 layers, queues of 256, room for 256 splits, 2 cycles at")
+  })
+}
+
 test "a program that never touches memory has no delays" with scenarios {
   with_program([Instruction { op: :halt }], () => {
     result = run_command("run in -n 1")

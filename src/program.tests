@@ -19,6 +19,8 @@ test "each flaw is refused, with its position" {
   expect decode([]) fails Invalid { at: 0, flaw: :empty }
   expect decode(halt + [0]) fails Invalid { at: 1, flaw: :truncated }
   expect decode(halt + [22, 0, 0, 0, 0, 0, 0, 0]) fails Invalid { at: 1, flaw: :unknown_opcode }
+  expect decode(halt + [4, 16, 0, 0, 0, 0, 0, 0]) fails Invalid { at: 1, flaw: :unknown_register }
+  expect decode(halt + [4, 0, 0, 16, 0, 0, 0, 0]) fails Invalid { at: 1, flaw: :unknown_register }
   expect decode(halt + [4, 0, 16, 0, 0, 0, 0, 0]) fails Invalid { at: 1, flaw: :unknown_register }
   expect decode(halt + [0, 1, 0, 0, 0, 0, 0, 0]) fails Invalid { at: 1, flaw: :unused_field }
   expect decode(halt + [14, 0, 0, 0, 2, 0, 0, 0]) fails Invalid { at: 1, flaw: :bad_target }
