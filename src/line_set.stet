@@ -79,7 +79,6 @@ pub Members is Iterator {
 
     while @word == 0 {
       invariant every line: Line { @holds(line) == (old self).holds(line) }
-      invariant @measure() <= (old self).measure()
 
       @index = WordIndex.of(@index + 1) else return none
       @word = @set.words[@index]

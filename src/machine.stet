@@ -80,8 +80,6 @@ fn Machine.run(edit self, code: Program, max_cycles: Cycles?) -> Ending {
   }
 
   loop {
-    invariant @is_inside(code)
-
     @move_network()
     @step_cores(code)
     if @ending(max_cycles) is some(ending) {

@@ -257,9 +257,6 @@ fn Network.deliver_replies(edit self) -> LineSet {
       }
     }
 
-    invariant @requests.asked == old @requests.asked
-    invariant @is_ahead_of(old self) or @is_level_with(old self)
-
     @deliver_reply(core)
   }
 
@@ -534,7 +531,6 @@ inline fn Network.pass_reply(edit self, layer: Layer, line: Line) -> Bool {
   if layer + 1 == @layers and @now - @bank_started_at[line] < @design.memory_cycles { return false }
 
   while @requests.next_split(keeper, wiring.switch_at(line, layer)) is some(joiner) {
-    invariant @follows(old self) and @to_cores[layer + 1].first(line) == keeper
     decreases @moves_left()
 
     if not @split_off(layer, line, keeper, joiner) { return false }

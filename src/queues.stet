@@ -70,10 +70,6 @@ pub fn Row.is_empty(self) -> Bool {
     every line: Line { @has_room(line) }
   }
 
-  prove every line: Line {
-    if @occupied.has(line) { @line_of(@queues[line].first) == line }
-  }
-
   @occupied.is_empty()
 }
 

@@ -1,4 +1,4 @@
-// The requests that are in flight, and the splits that the switches remember for them.
+// The requests that are in flight, the splits that the switches remember for them, and the memory.
 //
 // This module decides what may merge and what each reply is. It knows nothing about queues or time.
 // A core has at most one request in flight, so the core's number stands for its request everywhere.
@@ -20,7 +20,7 @@ pub data Request { kind: Kind, address: u16, operand: i32 }
 // How many splits one switch can remember. With 0, nothing merges.
 pub type Room = Int where 0 <= it <= max_lines
 
-// Each step requires its phase, so a request that was served or answered twice would panic.
+// Each step requires its phase, so that no request is served or answered twice.
 pub type Phase = idle | outbound | merged | returning
 
 // What a switch remembers about a joiner. A keeper's splits form a stack, since its reply meets

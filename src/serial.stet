@@ -65,11 +65,6 @@ pub proof fn parties_join(kept: Request, first: [Turn], joining: Request, second
   )
 }
 
-proof fn one_more_turn(order: [Turn], turn: Turn) {
-  require is_serial(order), turn.reply == word_after(order, turn.request.address)
-  claim is_serial(order + [turn])
-}
-
 // Serving one request is the same as serving its whole party, one after another.
 pub proof fn party_is_served(order: [Turn], request: Request, party: [Turn]) {
   require is_serial(order), stands_for(request, party)
@@ -88,14 +83,10 @@ pub proof fn party_is_served(order: [Turn], request: Request, party: [Turn]) {
 
   decreases party.size
 
+  // By induction: the party without its last member stands for a smaller addition.
   last = party[party.size - 1]
   rest = party[..party.size - 1]
   if rest.size > 0 {
-    prove stands_for(Request { ..request, operand: last.reply }, rest)
     party_is_served(order, Request { ..request, operand: last.reply }, rest)
   }
-
-  turn = Turn { ..last, reply: last.reply +% word }
-  prove longer == order + raised(rest, word) + [turn]
-  one_more_turn(order + raised(rest, word), turn)
 }

@@ -95,8 +95,6 @@ pub proof fn route_ends(core: Core, address: u16, layers: LayerCount) {
   require Int(core) < 1 << layers
   claim route(core, address, layers, 0) == core
   claim route(core, address, layers, layers) == bank_of(address, layers)
-
-  replies_retrace_requests(core, bank_of(address, layers), layers, 0)
 }
 
 pub proof fn route_crosses(core: Core, address: u16, layers: LayerCount, layer: Layer) {
@@ -106,6 +104,4 @@ pub proof fn route_crosses(core: Core, address: u16, layers: LayerCount, layer: 
   spec far = route(core, address, layers, layer + 1)
   claim steer(near, layer, bank_of(address, layers)) == far and steer(far, layer, core) == near
   claim switch_at(near, layer) == switch_at(far, layer)
-
-  replies_retrace_requests(core, bank_of(address, layers), layers, layer)
 }

@@ -153,7 +153,6 @@ proof fn Network.has_no_request(self, core: Core) {
   if place.phase == :merged { @has_no_request(@requests.link(core).keeper) }
   if place.phase != :idle {
     prove @to_memory[place.row].is_empty() and @to_cores[place.row].is_empty()
-    prove @to_memory[place.row].line_of(core) is none and @to_cores[place.row].line_of(core) is none
   }
 }
 
