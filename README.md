@@ -79,27 +79,42 @@ x is register b plus n, and a label is n, counted in instructions from 0. Unused
 the last instruction is a `halt` or a `jump`.
 
 ## What's proved and what's tested
-Proved, for all inputs:
-- Two requests merge only if both are additions, their addresses match, and the switch's count of
-  splits is below its room. That count never passes the room, and no queue's count passes its size.
-- Merging two requests, serving their sum and splitting the reply gives the same replies and memory
-  as serving one and then the other, and gives the switch its room back. This is one merge. Whole
-  runs, in which merges nest and overlap, are only tested.
-- The steering rule takes a request to its bank, and its reply back through the same switches to its
-  core. That the queues carry each message that way is only tested.
-- No bytes can crash the decoder, and no instruction can crash a core or take it out of its program.
-- A run allocates nothing between its first cycle and its last.
+Proved, for every program, size and option:
+- **Replies have a one-at-a-time order.** However merges nest and overlap with loads and stores,
+  there's one order of a whole run's requests that gives every reply, and what's in memory. Each
+  request has one turn in it, between being sent and being answered. src/serial.stet defines this.
+  The proof runs from the request that the network is given to the reply in the core's register.
+  That an instruction makes the right request, and names the right register, is only tested.
+- **A reply reaches the core that asked, once.** A message is in just one queue, on the route between
+  its core and its bank. A request that has merged waits in a switch that its keeper's reply comes
+  back through. A core's wait ends only with its own reply, and a run only ends once no core waits.
+- **The network never locks up.** While requests are in flight, each cycle brings one nearer to its
+  reply, unless a bank is at work. So once the cores stop sending, all are answered. That cores which
+  never let up can't starve another is only tested.
+- **Two requests merge only if** both are additions, their addresses match, and the switch's count
+  of splits is below its room. That count is the number of requests that are really waiting in the
+  switch. It never passes the room, and is 0 when the network is idle. That requests do merge
+  whenever they can is only tested.
+- **A queue** gives up its messages in the order that they came, and never holds more than its size.
+- **No program or assembly text can crash** the decoder, the assembler, a run or the making of its
+  report. There are two exceptions: running out of memory, and a total that outgrows 64 bits, which
+  would take years of running. The libraries that read the options and the files, and that run the
+  two machines side by side, are outside this proof.
 
-Checked in every run: a reply reaches only the core that asked, no request is served or answered
-twice, and none finishes before its joiners have been split off. A run only ends once every request
-has its reply.
+The compiler also checks that a run allocates nothing between its first cycle and its last, and that
+neither a run nor its report can use the clock, chance or anything else outside.
 
 Only tested:
-- The replies of a whole run have a one-at-a-time order, which a search finds: for additions on up
-  to 256 cores, and mixed with loads and stores on up to 6.
-- Every request is answered in the end, even while other cores never let up.
-- Every reply, its cycle and the traffic figures agree with a plain second version of the network.
-- What each instruction computes, the assembler, and the report's text.
+- No core is starved. In four kinds of jam, on up to 256 cores, no request waits longer than fair
+  switches would make it.
+- The cycles, delays and queue lengths are the machine's real ones. Every reply, its cycle and the
+  traffic figures agree with a plain second version of the network, and whole runs of generated
+  programs agree with the same cores on that network.
+- What each instruction computes, the bytes that the assembler gives, that each option reaches the
+  machine, and the report's text.
+
+Apart from the proof, a search finds the one-at-a-time order in tests that mix loads, stores and
+additions on up to 256 cores.
 
 With 256 cores, a run takes about a second for every 150 million instructions, or for every 2 million
 requests to one jammed word.
