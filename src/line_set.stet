@@ -41,18 +41,22 @@ pub fn LineSet.without(self, other: LineSet) -> LineSet {
   LineSet { words }
 }
 
-// The members that a loop has yet to visit. `word` is what's left of the word at `index`.
-pub type Members { set: LineSet, index: WordIndex, word: u64 }
-type WordIndex = Int where 0 <= it < max_lines / 64
+// The members that a loop has yet to visit. `word` is what's left of the 64 lines from `start`.
+pub type Members { set: LineSet, start: WordStart, word: u64 }
+type WordStart = Line where it % 64 == 0
 
 pub inline fn LineSet.members(self) -> Members {
   claim every line: Line { result.holds(line) == @has(line) }
 
-  Members { set: self, index: 0, word: @words[0] }
+  Members { set: self, start: 0, word: @words[0] }
 }
 
 pub spec fn Members.holds(self, line: Line) -> Bool {
-  if line / 64 == @index { @word & bit(line) != 0 } else { line / 64 > @index and @set.has(line) }
+  if line / 64 == @start / 64 {
+    @word & bit(line) != 0
+  } else {
+    line / 64 > @start / 64 and @set.has(line)
+  }
 }
 
 // This gets smaller with each member that's visited.
@@ -61,7 +65,7 @@ pub spec fn Members.measure(self) -> Int {
 
   claim result >= 0
 
-  (max_lines / 64 - @index) * (1 << 64) + @word
+  (max_lines - @start) * (1 << 64) + @word
 }
 
 pub Members is Iterator {
@@ -80,11 +84,11 @@ pub Members is Iterator {
     while @word == 0 {
       invariant every line: Line { @holds(line) == (old self).holds(line) }
 
-      @index = WordIndex.of(@index + 1) else return none
-      @word = @set.words[@index]
+      @start = @start.checked_add(64) else return none
+      @word = @set.words[@start / 64]
     }
 
-    line = u8(@index * 64 + @word.trailing_zeros())
+    line = @start + u8(@word.trailing_zeros())
     @word &= @word - 1
     line
   }
