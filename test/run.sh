@@ -29,3 +29,7 @@ expect_text err 'no such file or folder'
 
 expect_exit 0 "$PROGRAM" --help
 expect_text out usage
+
+echo 'halt 7' > source
+expect_exit 2 "$PROGRAM" assemble - -o source < source
+expect_text source 'halt 7'
