@@ -30,6 +30,26 @@ expect_text err 'no such file or folder'
 expect_exit 0 "$PROGRAM" --help
 expect_text out usage
 
+# However the source is given, and whichever name --out has for it, it's left alone. Any other file
+# is replaced, even one that has the same text.
+by_name() { "$PROGRAM" assemble "$1" -o "$2"; }
+redirected() { "$PROGRAM" assemble - -o "$2" < "$1"; }
+open_to_write_too() { "$PROGRAM" assemble - -o "$2" <> "$1"; }
+as_a_device() { "$PROGRAM" assemble /dev/stdin -o "$2" < "$1"; }
+
 echo 'halt 7' > source
-expect_exit 2 "$PROGRAM" assemble - -o source < source
-expect_text source 'halt 7'
+ln source hard_link
+ln -s source soft_link
+for assemble in by_name redirected open_to_write_too as_a_device; do
+  for input in source hard_link soft_link; do
+    for output in source ./source "$PWD/source" hard_link soft_link; do
+      expect_exit 2 $assemble $input "$output"
+      expect_text err '--out is the source file'
+      expect_text "$output" 'halt 7'
+    done
+
+    cp source twin
+    expect_exit 0 $assemble $input twin
+    printf '\0\0\0\0\7\0\0\0' | cmp - twin
+  done
+done
