@@ -32,4 +32,5 @@ SPEC.md is a brief, so these were decided here.
   count. The report is printed, with no speedup.
 - Instructions are numbered from 0 in messages, and lines of assembly from 1.
 - In assembly, a number may be from -2^31 to 2^32 - 1, and a constant can only use names above it.
-- `assemble` refuses to overwrite its source, and leaves its output file alone if it finds a mistake.
+- `assemble` refuses an `--out` that's its source, whether that's named or redirected to standard
+  input. It can't tell what feeds a pipe. It leaves its output file alone if it finds a mistake.

@@ -71,7 +71,7 @@ fn run(file: Path?, options: RunOptions) {
 }
 
 fn assemble(file: Path?, out: Path?) {
-  if file is some(input) and out is some(output) and io.is_same_file(input, output) {
+  if out is some(output) and would_overwrite(output, file) {
     fail Failure { exit: :bad_argument, messages: ["--out is the source file"] }
   }
 
@@ -83,6 +83,12 @@ fn assemble(file: Path?, out: Path?) {
   io.save_or_print(out, add => add(code.encode())) catch e {
     fail Failure { exit: :output_lost, messages: ["{e}"] }
   }
+}
+
+// Standard input may have been redirected from the output. A terminal can be both, and lose
+// nothing.
+fn would_overwrite(output: Path, source: Path?) -> Bool {
+  io.stat(output)?.kind == :file and io.is_same_file(source else "/dev/stdin", output)
 }
 
 fn main() -> u8 {
