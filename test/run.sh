@@ -53,3 +53,6 @@ for assemble in by_name redirected open_to_write_too as_a_device; do
     printf '\0\0\0\0\7\0\0\0' | cmp - twin
   done
 done
+
+ln -s loop loop
+expect_exit 3 by_name source loop
