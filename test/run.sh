@@ -54,5 +54,11 @@ for assemble in by_name redirected open_to_write_too as_a_device; do
   done
 done
 
+# Whatever is wrong with a path, the exit code says whether it was the input or the output.
 ln -s loop loop
-expect_exit 3 by_name source loop
+for bad in loop . missing/file source/file "$(printf '%0300d' 0)"; do
+  expect_exit 2 "$PROGRAM" run $bad
+  expect_exit 2 by_name $bad twin
+  expect_exit 3 by_name source $bad
+  expect_exit 3 redirected source $bad
+done
