@@ -88,7 +88,8 @@ fn assemble(file: Path?, out: Path?) {
 // Standard input may have been redirected from the output. A terminal can be both, and lose
 // nothing.
 fn would_overwrite(output: Path, source: Path?) -> Bool {
-  io.stat(output)?.kind == :file and io.is_same_file(source else "/dev/stdin", output)
+  existing = io.stat(output) catch e { fail Failure { exit: :output_lost, messages: ["{e}"] } }
+  existing?.kind == :file and io.is_same_file(source else "/dev/stdin", output)
 }
 
 fn main() -> u8 {
