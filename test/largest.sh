@@ -21,6 +21,14 @@ for size in 1 256; do
   expect_twice '^words 0-7: +1024000 +0 '
 done
 
+# The cycle limit ends a run promptly, although the slowest bank has 256 requests left to answer.
+timeout 20 "$PROGRAM" run hot --cores 256 --memory-cycles 1000000000 --max-cycles 10 \
+  > report 2> errors || [ $? = 1 ]
+expect_twice '^Stopped: some cores'
+expect_twice '^words 0-7: +256 +0 '
+grep -qE '^cycles +1,000,000,019 +256,000,000,019$' report
+grep -qE '^mean delay +1,000,000,017.00 +128,500,000,017.00$' report
+
 # Each core adds its number to every 16th word, so each word gets 16 additions.
 "$PROGRAM" assemble - -o sweep <<END
         core r1
