@@ -89,14 +89,15 @@ fn Machine.run(edit self, code: Program, max_cycles: Cycles?) -> Ending {
   }
 }
 
-// Once the cores have stopped, every request that's still in flight is answered in the end.
+// Once the cores have stopped, every request that's still in flight is answered. Each iteration
+// moves a request or brings a bank to the end of its work, so slow banks don't make this slow.
 fn Machine.drain(edit self) {
   claim @network.is_idle()
   claim terminates
   claim @network.design == old @network.design
 
   while not @network.is_idle() {
-    decreases (@network.moves_left(), @network.bank_cycles_left())
+    decreases (@network.moves_left(), @network.banks_busy_in(@network.now + 1))
 
     @move_network()
   }

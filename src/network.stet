@@ -133,6 +133,11 @@ pub spec fn Network.bank_cycles_left(self) -> Int {
   max(latest(@bank_started_at) + @design.memory_cycles - @now, 0)
 }
 
+// How many banks won't have finished what they've begun by this cycle.
+pub spec fn Network.banks_busy_in(self, cycle: Int) -> Int {
+  count_after(@bank_started_at, cycle - @design.memory_cycles)
+}
+
 pub fn Network.new(design: Design) -> Network {
   claim result.design == design and every core: Core { not result.is_waiting(core) }
 

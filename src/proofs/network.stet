@@ -120,6 +120,14 @@ spec fn latest(times: [Time]) -> Int {
   times.max() else 0
 }
 
+spec fn count_after(times: [Time], moment: Int) -> Int {
+  opaque
+
+  claim result >= 0
+
+  times.count(time => time > moment)
+}
+
 spec fn Network.inputs(self, direction: Direction, layer: Layer) -> LineSet {
   match direction {
     :to_memory => @to_memory[layer].occupied
