@@ -8,6 +8,8 @@ SPEC.md is a brief, so these were decided here.
   wants a read to merge adds 0.
 - **May a request merge more than once in one switch?** Here it may, and each merge takes one place
   in that switch's room for splits.
+- **How slow may a bank be?** Here, a billion cycles. A stopped run skips the cycles in which it only
+  waits for banks, so with no limit its totals could outgrow 64 bits at once.
 
 ## Rules that must always hold
 1. Merged additions return values that some one-at-a-time order would have produced.
@@ -29,7 +31,7 @@ SPEC.md is a brief, so these were decided here.
 - A bank starts its next request only once its last reply has left.
 - A fault stops every core at the end of that cycle, and the lowest faulting core is reported.
 - After a fault or the cycle limit, the requests in flight are still answered, and those cycles
-  count. The report is printed, with no speedup.
+  count. That takes the emulator no longer for slow banks. The report is printed, with no speedup.
 - Instructions are numbered from 0 in messages, and lines of assembly from 1.
 - In assembly, a number may be from -2^31 to 2^32 - 1, and a constant can only use names above it.
 - `assemble` refuses an `--out` that's its source, whether that's named or redirected to standard

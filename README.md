@@ -34,7 +34,7 @@ spot. A file can be `-`, for standard input:
 | `-n`, `--cores` | 16 | 1 to 256. The network is the next power of two in size, and at least 2 |
 | `--queue-size` | 4 | The messages that fit in each queue of a switch, 1 to 256 |
 | `--split-room` | 8 | The splits that each switch can remember at once, 0 to 256 |
-| `--memory-cycles` | 2 | How long a bank takes over each request |
+| `--memory-cycles` | 2 | How long a bank takes over each request, 1 to a billion |
 | `--max-cycles` | none | Stops a program that might never halt |
 
 It exits with 1 if the program is malformed, faults or reaches the cycle limit, with 2 for a bad

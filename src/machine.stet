@@ -100,6 +100,7 @@ fn Machine.drain(edit self) {
     decreases (@network.moves_left(), @network.banks_busy_in(@network.now + 1))
 
     @move_network()
+    @network.skip_still_cycles()
   }
 }
 
@@ -123,8 +124,7 @@ fn Machine.move_network(edit self) {
 
   claim (old @network).is_idle()
     or @network.is_ahead_of(old @network)
-    or (@network.moves_left() == (old @network).moves_left()
-      and @network.bank_cycles_left() < (old @network).bank_cycles_left())
+    or @network.has_waited_for_banks(old @network)
 
   answered = @network.tick()
   for core in answered.members() {

@@ -177,3 +177,19 @@ test "so do runs that halt, fault and reach the cycle limit" {
   expect endings.has(:all_halted) and endings.has(:out_of_cycles)
   expect endings.any(ending => ending is :faulted(_))
 }
+
+type SomeCycles = Int where 1 <= it <= 30
+
+// The plain machine skips no cycles.
+test "so does a run that's stopped while slow banks are at work" (
+  cores: SomeCores,
+  queue_size: Small,
+  room: Small,
+  memory_cycles: SomeCycles,
+  max_cycles: SomeCycles,
+  seed: u32,
+) {
+  code = busy_program(seed)
+  design = Design { cores, queue_size, split_room: room - 1, memory_cycles }
+  expect run(code, design, max_cycles) == plain_run(code, design, max_cycles)
+}

@@ -4,7 +4,7 @@ must only panic explicitly
 import cli
 import io
 import ./assembler
-import ./network { Cycles, Design }
+import ./network { Cycles, Design, MemoryCycles }
 import ./program
 import ./queues { Capacity }
 import ./report
@@ -21,11 +21,11 @@ data AssembleOptions {
 }
 
 data RunOptions {
-  cores: CoreCount = 16,      // how many cores run the program
-  queue_size: Capacity = 4,   // how many messages fit in each queue
-  split_room: Room = 8,       // how many splits each switch can remember
-  memory_cycles: Cycles = 2,  // how long a bank takes over each request
-  max_cycles: Cycles?,        // stop the cores after this many cycles
+  cores: CoreCount = 16,            // how many cores run the program
+  queue_size: Capacity = 4,         // how many messages fit in each queue
+  split_room: Room = 8,             // how many splits each switch can remember
+  memory_cycles: MemoryCycles = 2,  // how long a bank takes over each request
+  max_cycles: Cycles?,              // stop the cores after this many cycles
 }
 
 Command is cli.Cli

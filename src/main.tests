@@ -123,7 +123,13 @@ test "bad input and bad options are refused" with scenarios {
     expect run_command("run x")
       == CommandResult { exit_code: 2, stderr: "combnet: \"x\": no such file or folder\n" }
     for option in [
-      "-n 0", "-n 257", "--queue-size 0", "--split-room 257", "--memory-cycles 0", "--max-cycles 0",
+      "-n 0",
+      "-n 257",
+      "--queue-size 0",
+      "--split-room 257",
+      "--memory-cycles 0",
+      "--max-cycles 0",
+      "--memory-cycles 1000000001",
     ] {
       expect run_command("run in {option}").exit_code == 2
     }

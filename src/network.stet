@@ -17,7 +17,16 @@ import ./wiring { Core, CoreCount, Layer, LayerCount, Line, Switch, max_layers, 
 
 pub type Cycles = Int where it >= 1
 
-pub data Design { cores: CoreCount, queue_size: Capacity, split_room: Room, memory_cycles: Cycles }
+// The end of a run may skip 256 of these waits at once, and 256 delays each include them. With this
+// limit, their total is far inside 64 bits, and their mean keeps its two places in a float.
+pub type MemoryCycles = Int where 1 <= it <= 1_000_000_000
+
+pub data Design {
+  cores: CoreCount,
+  queue_size: Capacity,
+  split_room: Room,
+  memory_cycles: MemoryCycles,
+}
 
 // The cycles from sending a request to receiving its reply. All are 0 if there were none.
 pub data Delays { count: Int = 0, total: Int = 0, shortest: Int = 0, longest: Int = 0 }
@@ -74,6 +83,7 @@ pub type Network {
   // In each layer, the inputs whose request found no way on. They aren't tried again until their
   // switch has a free place in a queue or for a split. In a jam, that's nearly all of them.
   stalled: LayerSets = [LineSet(); max_layers],
+  has_moved: Bool = false,  // whether any message has, in this cycle
   in_flight: Int = 0,
   sent_at: [Time; max_lines] = [0; max_lines],
   bank_started_at: [Time; max_lines] = [0; max_lines],
@@ -187,6 +197,7 @@ pub fn Network.send(edit self, core: Core, request: Request) {
   @to_memory[0].push(core, core, @now)
   @sent_at[core] = @now
   @in_flight += 1
+  @has_moved = true
   @places = proof_only(moved(@places, core, :outbound, 0))
 }
 
@@ -204,13 +215,12 @@ pub fn Network.tick(edit self) -> LineSet {
   claim @requests.asked == old @requests.asked
 
   // The network never locks up. Some request gets nearer to its reply, unless a bank is at work.
-  claim (old self).is_idle()
-    or @is_ahead_of(old self)
-    or (@moves_left() == (old self).moves_left()
-      and @bank_cycles_left() < (old self).bank_cycles_left())
+  claim (old self).is_idle() or @is_ahead_of(old self) or @has_waited_for_banks(old self)
+  claim @has_moved == @is_ahead_of(old self)
   claim terminates
 
   @now = @now.checked_add(1) else totals.too_large()
+  @has_moved = false
   if @is_idle() { return LineSet() }
 
   answered = @deliver_replies()
@@ -219,6 +229,43 @@ pub fn Network.tick(edit self) -> LineSet {
   @move_requests()
   proof if @has_empty_rows() { @is_idle_without_messages() }
   answered
+}
+
+// After a cycle in which nothing moved, nothing will until a bank finishes. This goes straight to
+// the cycle before that.
+pub fn Network.skip_still_cycles(edit self) {
+  claim identical(self, Network { ..old self, now: @now })
+  claim @banks_busy_in(@now) == @banks_busy_in(old @now)
+  claim if not @has_moved and (old self).bank_cycles_left() > 0 {
+    @banks_busy_in(@now + 1) < @banks_busy_in(@now)
+  }
+
+  if @has_moved { return }
+  started = earliest_after(@bank_started_at, @now - @design.memory_cycles) else return
+  @now = started.checked_add(@design.memory_cycles - 1) else totals.too_large()
+}
+
+fn earliest_after(times: [Time], moment: Int) -> Time? {
+  claim if result is some(first) {
+    first > moment
+      and count_after(times, first) < count_after(times, first - 1)
+      and count_after(times, first - 1) == count_after(times, moment)
+  } else {
+    every time in times { time <= moment }
+  }
+
+  var earliest: Time? = none
+  for at, time in times {
+    invariant if earliest is some(first) { first > moment and times.has(first) }
+    invariant every each in times[..at] {
+      each <= moment or (earliest is some(first) and first <= each)
+    }
+
+    if time > moment { earliest = min(earliest else time, time) }
+  }
+
+  proof if earliest is some(first) { count_drops_at(times, first) }
+  earliest
 }
 
 // The reply to a core's latest request, once it has come.
@@ -244,7 +291,8 @@ fn Network.deliver_replies(edit self) -> LineSet {
   }
 
   claim @requests.asked == old @requests.asked
-  claim @is_ahead_of(old self) or (@is_level_with(old self) and @to_cores[0].is_empty())
+  claim (@has_moved and @is_ahead_of(old self))
+    or (@is_level_with(old self) and @to_cores[0].is_empty())
 
   arrived = @to_cores[0].occupied
   for core in arrived.members() {
@@ -330,7 +378,7 @@ inline fn Network.deliver_reply(edit self, core: Core) {
     @to_cores[0].occupied.has(line) == (line != core and (old @to_cores)[0].occupied.has(line))
   }
 
-  claim @requests.asked == old @requests.asked and @is_ahead_of(old self)
+  claim @requests.asked == old @requests.asked and @has_moved and @is_ahead_of(old self)
 
   proof if @to_cores[0].first(core) is some(first) {
     wiring.route_ends(first, @requests.address(first), @layers)
@@ -345,6 +393,7 @@ inline fn Network.deliver_reply(edit self, core: Core) {
   @to_cores[0].drop_first(core, @now)
   @requests.finish(core)
   @in_flight -= 1
+  @has_moved = true
   @places = proof_only(moved(@places, core, :idle, 0))
   @delays.record(@now - @sent_at[core])
 }
@@ -363,6 +412,7 @@ inline fn Network.run_bank(edit self, bank: Line) {
   @to_cores[@layers].push(bank, core, @now)
   @bank_started_at[bank] = @now
   totals.add(edit @served, 1)
+  @has_moved = true
   @places = proof_only(moved(@places, core, :returning, @layers))
 }
 
@@ -464,6 +514,7 @@ inline fn Network.forward_request(
 
   @to_memory[layer + 1].push(exit, core, @now)
   dequeue_request(edit @to_memory, edit @stalled, layer, line, @now)
+  @has_moved = true
   @places = proof_only(moved(@places, core, :outbound, layer + 1))
   true
 }
@@ -489,6 +540,7 @@ inline fn Network.merge_request(
   dequeue_request(edit @to_memory, edit @stalled, layer, line, @now)
   totals.add(edit @merges[layer], 1)
   @most_splits[layer] = max(@most_splits[layer], @requests.splits_in(switch))
+  @has_moved = true
   @places = proof_only(moved(@places, joiner, :merged, layer))
   prove every core: Core { @requests.address(core) == (old @requests).address(core) }
   prove every core: Core { core == joiner or @place(core) == (old self).place(core) }
@@ -561,6 +613,7 @@ inline fn Network.split_off(
   proof wiring.route_crosses(joiner, @requests.address(joiner), @layers, layer)
   if not queue_reply(edit @to_cores[layer], layer, line, joiner, @now) { return false }
   @requests.split(keeper, joiner)
+  @has_moved = true
   @places = proof_only(moved(@places, joiner, :returning, layer))
   wake_switch(edit @stalled, layer, line)
   true
@@ -575,6 +628,7 @@ inline fn Network.forward_reply(edit self, layer: Layer, line: Line, core: Core)
   proof wiring.route_crosses(core, @requests.address(core), @layers, layer)
   if not queue_reply(edit @to_cores[layer], layer, line, core, @now) { return false }
   @to_cores[layer + 1].drop_first(line, @now)
+  @has_moved = true
   @places = proof_only(moved(@places, core, :returning, layer))
   true
 }

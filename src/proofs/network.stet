@@ -47,7 +47,7 @@ spec fn Network.follows(self, earlier: Network) -> Bool {
   @layers == earlier.layers
     and @design == earlier.design
     and @now == earlier.now
-    and (@is_ahead_of(earlier) or @is_level_with(earlier))
+    and ((@has_moved and @is_ahead_of(earlier)) or @is_level_with(earlier))
     and @requests.asked == earlier.requests.asked
     and every core: Core { @is_waiting(core) == earlier.is_waiting(core) }
 }
@@ -89,9 +89,19 @@ pub spec fn Network.is_ahead_of(self, earlier: Network) -> Bool {
 
 spec fn Network.is_level_with(self, earlier: Network) -> Bool {
   @moves_left() == earlier.moves_left()
+    and @has_moved == earlier.has_moved
     and identical(@to_memory, earlier.to_memory)
     and identical(@to_cores, earlier.to_cores)
     and identical(@bank_started_at, earlier.bank_started_at)
+}
+
+// A cycle has passed in which nothing moved, and a bank is still at work.
+pub spec fn Network.has_waited_for_banks(self, earlier: Network) -> Bool {
+  not @has_moved
+    and @moves_left() == earlier.moves_left()
+    and @now == earlier.now + 1
+    and identical(@bank_started_at, earlier.bank_started_at)
+    and @bank_cycles_left() > 0
 }
 
 spec fn are_behind_full_queues(stalled: LayerSets, rows: Rows) -> Bool {
@@ -116,6 +126,7 @@ spec fn latest(times: [Time]) -> Int {
   opaque
 
   claim every time in times { time <= result }
+  claim times.is_empty() or any time in times { time == result }
 
   times.max() else 0
 }
@@ -126,6 +137,11 @@ spec fn count_after(times: [Time], moment: Int) -> Int {
   claim result >= 0
 
   times.count(time => time > moment)
+}
+
+proof fn count_drops_at(times: [Time], time: Time) {
+  require times.has(time)
+  claim count_after(times, time) < count_after(times, time - 1)
 }
 
 spec fn Network.inputs(self, direction: Direction, layer: Layer) -> LineSet {
