@@ -83,8 +83,9 @@ Proved, for every program, size and option:
 - **Replies have a one-at-a-time order.** However merges nest and overlap with loads and stores,
   there's one order of a whole run's requests that gives every reply, and what's in memory. Each
   request has one turn in it, between being sent and being answered. src/serial.stet defines this.
-  The proof runs from the request that the network is given to the reply in the core's register.
-  That an instruction makes the right request, and names the right register, is only tested.
+  The proof runs from the request that a core makes to the reply in its register, and to the memory
+  that the network hands over at the end. That an instruction makes the right request and names the
+  right register, and that the report shows that memory, is only tested.
 - **A reply reaches the core that asked, once.** A message is in just one queue, on the route between
   its core and its bank. A request that has merged waits in a switch that its keeper's reply comes
   back through. A core's wait ends only with its own reply, and a run only ends once no core waits.

@@ -115,8 +115,7 @@ fn Machine.move_network(edit self) {
   // A core whose wait ends is given its own reply, and the others are left alone.
   claim every core: Core {
     if (old @network).is_waiting(core) and not @network.is_waiting(core) {
-      @processors[core].has_received(@network.reply_to(core))
-        and @processors[core].position == (old @processors)[core].position
+      @processors[core].has_received((old @processors)[core], @network.reply_to(core))
     } else {
       @processors[core] == (old @processors)[core]
     }
@@ -136,8 +135,7 @@ fn Machine.move_network(edit self) {
     invariant every each: Core {
       if answered.has(each) and not _rest.holds(each) {
         @running.has(each)
-          and @processors[each].has_received(@network.reply_to(each))
-          and @processors[each].position == (old @processors)[each].position
+          and @processors[each].has_received((old @processors)[each], @network.reply_to(each))
       } else {
         @running.has(each) == (old @running).has(each)
           and @processors[each] == (old @processors)[each]
@@ -152,6 +150,15 @@ fn Machine.move_network(edit self) {
 fn Machine.step_cores(edit self, code: Program) {
   proved require @is_inside(code)
   claim @is_inside(code)
+
+  // The network is given each request that a core makes, and no other.
+  claim after Processor.step(core: asker) returned :sent(made) {
+    Network.send(core: asker, request: made) called
+  }
+
+  claim before Network.send(core: asker, request: given) {
+    last Processor.step(core: asker) returned :sent(given)
+  }
 
   totals.add(edit @instructions, @running.size())
   for core in @running.members() {

@@ -655,4 +655,10 @@ pub fn Network.traffic(self) -> Traffic {
   Traffic { served: @served, delays: @delays, layers }
 }
 
-pub fn Network.into_memory(take self) -> Box<Memory> { (take @requests).into_memory() }
+pub fn Network.into_memory(take self) -> Box<Memory> {
+  claim every address: u16 {
+    result.value[address] == serial.word_after(old @requests.order, address)
+  }
+
+  (take @requests).into_memory()
+}

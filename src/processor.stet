@@ -22,13 +22,17 @@ fn Processor.write(edit self, register: Register, value: i32) {
   @registers[0] = 0
 }
 
-// Whether the reply is in the register that the last request named, unless that's r0.
-pub spec fn Processor.has_received(self, reply: i32) -> Bool {
-  @reply_register == 0 or @registers[@reply_register] == reply
+// Whether the reply has gone to the register that the request named, unless that's r0, and to no
+// other.
+pub spec fn Processor.has_received(self, earlier: Processor, reply: i32) -> Bool {
+  @position == earlier.position and @registers[0] == 0 and every register in 1..register_count {
+    @registers[register]
+      == if register == earlier.reply_register { reply } else { earlier.registers[register] }
+  }
 }
 
 pub fn Processor.receive(edit self, reply: i32) {
-  claim @has_received(reply)
+  claim @has_received(old self, reply)
 
   @write(@reply_register, reply)
 }
