@@ -44,6 +44,8 @@ spec fn Machine.is_inside(self, code: Program) -> Bool {
 }
 
 fn Machine.new(design: Design) -> Machine {
+  claim result.network.now == 0 and every core: Core { result.processors[core].position == 0 }
+
   var running = LineSet()
   for core in 0..design.cores {
     invariant every each: Core { running.has(each) == (each < core) }
@@ -70,7 +72,7 @@ pub fn run(code: Program, design: Design, max_cycles: Cycles?) -> Run uses nothi
 }
 
 fn Machine.run(edit self, code: Program, max_cycles: Cycles?) -> Ending {
-  proved require @is_inside(code)
+  proved require @is_inside(code), @network.now == 0
   claim never allocates
 
   // However the run ends, no request is left in flight.
@@ -79,7 +81,14 @@ fn Machine.run(edit self, code: Program, max_cycles: Cycles?) -> Ending {
     every core in 0..@network.design.cores { @results[core] is not none }
   }
 
+  // No core runs after the cycle limit.
+  claim before Machine.step_cores(machine, _) {
+    if max_cycles is some(limit) { machine.network.now <= limit }
+  }
+
   loop {
+    invariant if max_cycles is some(limit) { @network.now < limit }
+
     @move_network()
     @step_cores(code)
     if @ending(max_cycles) is some(ending) {
@@ -121,6 +130,7 @@ fn Machine.move_network(edit self) {
     }
   }
 
+  claim @network.now == old @network.now + 1
   claim (old @network).is_idle()
     or @network.is_ahead_of(old @network)
     or @network.has_waited_for_banks(old @network)
@@ -149,7 +159,7 @@ fn Machine.move_network(edit self) {
 
 fn Machine.step_cores(edit self, code: Program) {
   proved require @is_inside(code)
-  claim @is_inside(code)
+  claim @is_inside(code) and @network.now == old @network.now
 
   // The network is given each request that a core makes, and no other.
   claim after Processor.step(core: asker) returned :sent(made) {

@@ -149,7 +149,8 @@ pub spec fn Network.banks_busy_in(self, cycle: Int) -> Int {
 }
 
 pub fn Network.new(design: Design) -> Network {
-  claim result.design == design and every core: Core { not result.is_waiting(core) }
+  claim result.design == design and result.now == 0
+  claim every core: Core { not result.is_waiting(core) }
 
   layers = wiring.layers_for(design.cores)
   Network {
@@ -212,7 +213,7 @@ pub fn Network.tick(edit self) -> LineSet {
     @is_waiting(core) == ((old self).is_waiting(core) and not result.has(core))
   }
 
-  claim @requests.asked == old @requests.asked
+  claim @requests.asked == old @requests.asked and @now == old @now + 1
 
   // The network never locks up. Some request gets nearer to its reply, unless a bank is at work.
   claim (old self).is_idle() or @is_ahead_of(old self) or @has_waited_for_banks(old self)
