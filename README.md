@@ -96,8 +96,9 @@ Proved, for every program, size and option:
   have a bound that doesn't depend on how slow the banks are.
 - **Two requests merge only if** both are additions, their addresses match, and the switch's count
   of splits is below its room. That count is the number of requests that are really waiting in the
-  switch. It never passes the room, and is 0 when the network is idle. That requests do merge
-  whenever they can is only tested.
+  switch. It never passes the room, and is 0 when the network is idle. No two switches share a count.
+  When a switch looks at an addition that can merge, it does merge. That a switch looks at each one
+  as soon as it can is only tested.
 - **A queue** gives up its messages in the order that they came, and never holds more than its size.
 - **No program or assembly text can crash** the decoder, the assembler, a run or the making of its
   report. There are two exceptions: running out of memory, and a total that outgrows 64 bits, which

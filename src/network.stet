@@ -480,6 +480,13 @@ inline fn Network.pass_request(edit self, layer: Layer, line: Line) -> Bool {
   claim @follows(old self)
   claim @is_ahead_of(old self) or not @can_pass(:to_memory, layer, line)
 
+  // An addition does merge if its next queue has a match, and the switch has room for the split.
+  claim if (old @to_memory)[layer].first(line) is some(joiner)
+      and (old @requests).may_join(joiner, wiring.switch_at(line, layer))
+      and (old self).has_match_ahead(joiner, layer) {
+    @place(joiner).phase == :merged
+  }
+
   core = @to_memory[layer].first(line) else return false
   address = @requests.address(core)
   proof wiring.route_crosses(core, address, @layers, layer)

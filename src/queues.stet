@@ -130,11 +130,16 @@ pub fn Row.drop_first(edit self, line: Line, now: Time) {
 
 // Returns the match that's nearest the front of a queue.
 pub inline fn Row.first_where(self, line: Line, matches: fn(Core) -> Bool) -> Core? {
-  claim if result is some(found) { @line_of(found) == line }
+  claim if result is some(found) {
+    @line_of(found) == line and matches(found)
+  } else {
+    every each in @queue(line) { not matches(each) }
+  }
 
   var core = @queues[line].first
   for at in 0..@queues[line].size {
     invariant at == @queue(line).size or core == @queue(line)[at]
+    invariant every each in @queue(line)[..at] { not matches(each) }
 
     if matches(core) { return core }
     core = @behind[core]

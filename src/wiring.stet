@@ -60,6 +60,12 @@ pub fn switch_at(line: Line, layer: Layer) -> Switch {
   u16(layer * max_lines + steer(line, layer, 0))
 }
 
+// Two lines share a room for splits only if they meet in one switch.
+pub proof fn switches_are_distinct(line: Line, other: Line, layer: Layer) {
+  claim (switch_at(line, layer) == switch_at(other, layer))
+    == (other == line or other == partner(line, layer)) by bits
+}
+
 // The line that a request is on once it has crossed this many layers.
 spec fn line_after(crossed: u8, core: Core, bank: Line) -> Line {
   if crossed >= 8 {

@@ -23,6 +23,12 @@ spec fn Network.due_line(self, core: Core, phase: Phase, row: Int) -> Line? {
   if @place(core).phase == phase and @place(core).row == row { @route(core, row) } else { none }
 }
 
+spec fn Network.has_match_ahead(self, core: Core, layer: Layer) -> Bool {
+  any other in @to_memory[layer + 1].queue(@route(core, layer + 1)) {
+    @requests.is_addition_to(other, @requests.address(core))
+  }
+}
+
 // A joiner waits in a switch that its keeper's reply has yet to come back through.
 spec fn Network.awaits_keeper(self, joiner: Core) -> Bool {
   keeper = @requests.link(joiner).keeper
