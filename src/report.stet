@@ -22,7 +22,9 @@ pub fn compare(code: Program, design: Design, max_cycles: Cycles?) -> Comparison
 }
 
 // Returns a line for each run that didn't finish.
-pub fn Comparison.problems(self) -> List<Text> {
+pub fn Comparison.problems(self) -> List<Text> uses nothing {
+  claim never panics
+
   var lines = List<Text>()
   if problem(@merged.ending) is some(why) { lines.push("with merging, {why}") }
   if problem(@unmerged.ending) is some(why) { lines.push("without merging, {why}") }
