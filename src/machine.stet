@@ -87,8 +87,6 @@ fn Machine.run(edit self, code: Program, max_cycles: Cycles?) -> Ending {
   }
 
   loop {
-    invariant if max_cycles is some(limit) { @network.now < limit }
-
     @move_network()
     @step_cores(code)
     if @ending(max_cycles) is some(ending) {

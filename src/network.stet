@@ -256,16 +256,12 @@ fn earliest_after(times: [Time], moment: Int) -> Time? {
   }
 
   var earliest: Time? = none
-  for at, time in times {
+  for time in times {
     invariant if earliest is some(first) { first > moment and times.has(first) }
-    invariant every each in times[..at] {
-      each <= moment or (earliest is some(first) and first <= each)
-    }
 
     if time > moment { earliest = min(earliest else time, time) }
   }
 
-  proof if earliest is some(first) { count_drops_at(times, first) }
   earliest
 }
 

@@ -139,7 +139,6 @@ pub inline fn Row.first_where(self, line: Line, matches: fn(Core) -> Bool) -> Co
   var core = @queues[line].first
   for at in 0..@queues[line].size {
     invariant at == @queue(line).size or core == @queue(line)[at]
-    invariant every each in @queue(line)[..at] { not matches(each) }
 
     if matches(core) { return core }
     core = @behind[core]

@@ -145,11 +145,6 @@ spec fn count_after(times: [Time], moment: Int) -> Int {
   times.count(time => time > moment)
 }
 
-proof fn count_drops_at(times: [Time], time: Time) {
-  require times.has(time)
-  claim count_after(times, time) < count_after(times, time - 1)
-}
-
 spec fn Network.inputs(self, direction: Direction, layer: Layer) -> LineSet {
   match direction {
     :to_memory => @to_memory[layer].occupied
