@@ -10,6 +10,12 @@ SPEC.md is a brief, so these were decided here.
   in that switch's room for splits.
 - **How slow may a bank be?** Here, a billion cycles. A stopped run skips the cycles in which it only
   waits for banks, so with no limit its totals could outgrow 64 bits at once.
+- **Should a stopped run's figures end at the cycle limit?** Here the last requests are answered
+  first, so the report can show more cycles than the limit. Stopping dead would give both runs the
+  same span, but leave requests with no reply.
+- **Which queues does `mean queue` cover?** Here, all of a layer's, even those that nothing uses. So
+  one jammed word among 256 cores shows 0.02 beside a `busiest` of 4.00. It could cover only the
+  queues that were used.
 
 ## Rules that must always hold
 1. Merged additions return values that some one-at-a-time order would have produced.

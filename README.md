@@ -92,8 +92,9 @@ Proved, for every program, size and option:
 - **The network never locks up.** While requests are in flight, each cycle brings one nearer to its
   reply, unless a bank is at work. So once the cores stop sending, all are answered. That cores which
   never let up can't starve another is only tested.
-- **No core runs after the cycle limit,** and the steps that it takes to answer the last requests
-  have a bound that doesn't depend on how slow the banks are.
+- **No core runs after the cycle limit.** While the last requests are answered, the emulator skips
+  the cycles that only wait for banks, so each of its steps moves a request or brings a bank to the
+  end of its work. That skipping leaves the report's figures the same is only tested.
 - **Two requests merge only if** both are additions, their addresses match, and the switch's count
   of splits is below its room. That count is the number of requests that are really waiting in the
   switch. It never passes the room, and is 0 when the network is idle. No two switches share a count.
