@@ -1,21 +1,7 @@
 # Notes
 
 ## Open questions
-SPEC.md is a brief, so these were decided here.
-- **May a core have several requests in flight?** Here it waits for each reply. That makes memory
-  sequentially consistent, and bounds every buffer by the number of cores.
-- **Do loads merge?** SPEC.md speaks only of additions, so loads and stores never do. A program that
-  wants a read to merge adds 0.
-- **May a request merge more than once in one switch?** Here it may, and each merge takes one place
-  in that switch's room for splits.
-- **How slow may a bank be?** Here, a billion cycles. A stopped run skips the cycles in which it only
-  waits for banks, so with no limit its totals could outgrow 64 bits at once.
-- **Should a stopped run's figures end at the cycle limit?** Here the last requests are answered
-  first, so the report can show more cycles than the limit. Stopping dead would give both runs the
-  same span, but leave requests with no reply.
-- **Which queues does `mean queue` cover?** Here, all of a layer's, even those that nothing uses. So
-  one jammed word among 256 cores shows 0.02 beside a `busiest` of 4.00. It could cover only the
-  queues that were used.
+None.
 
 ## Rules that must always hold
 1. Merged additions return values that some one-at-a-time order would have produced.
@@ -26,8 +12,21 @@ SPEC.md is a brief, so these were decided here.
 5. The lengths and delays in the report are those that the machine really had, and the same program
    and options always give the same report.
 6. No program, however damaged, crashes the emulator. It's refused, or its fault is reported.
+7. Every cycle of every core is counted exactly once in a profile's table by instruction, in the row
+   for what that core was really doing, however the run ends.
+8. Profiling never changes a run. A profile's two tables agree with each other, and with the summary
+   that `run` gives for the same program and options.
 
 ## Other rules
+- A core has at most one request in flight. That makes memory sequentially consistent, and bounds
+  every buffer by the number of cores.
+- Loads and stores never merge. A program that wants a read to merge adds 0.
+- A request may be joined more than once in one switch, and each merge takes one place in that
+  switch's room for splits.
+- A bank takes at most a billion cycles. A stopped run skips the cycles in which it only waits for
+  banks, so with no limit its totals could outgrow 64 bits at once.
+- `mean queue` covers all of a layer's queues, even those that nothing uses. So one jammed word among
+  256 cores shows 0.02 beside a `busiest` of 4.00.
 - Each switch has one room for splits, which its two outputs share.
 - An addition merges with the match that's nearest the front of the queue, even if the queue is full.
   A request that a bank has begun to serve can't be joined.
@@ -37,8 +36,19 @@ SPEC.md is a brief, so these were decided here.
 - A bank starts its next request only once its last reply has left.
 - A fault stops every core at the end of that cycle, and the lowest faulting core is reported.
 - After a fault or the cycle limit, the requests in flight are still answered, and those cycles
-  count. That takes the emulator no longer for slow banks. The report is printed, with no speedup.
-- Instructions are numbered from 0 in messages, and lines of assembly from 1.
+  count, so the report can show more cycles than the limit. That takes the emulator no longer for
+  slow banks. The report is printed, with no speedup.
+- For `run` and `profile`, input that has a 0 byte is a byte program. Any other is assembly text,
+  even if it's empty, and a mistake in it is reported as `assemble` reports it.
+- A fault names its line of assembly, from 1, or its instruction in a byte program, from 0.
+- In a profile, an instruction that faults has run and costs a cycle, but makes no request. The cycle
+  in which a reply arrives belongs to the core's next instruction, or to `idle` in a stopped run.
+- A request that merges keeps its own delay, in its own row. A miss is charged only to the addition
+  that enters the queue, and not to those that have joined it. Waiting to enter isn't a miss.
+- A profile's shares are rounded as the report's means are, so they needn't add up to 100.00%. Its
+  counts have commas, and the numbers of its lines, instructions and words don't.
+- A profile shows a line of assembly with its label, without its comment, and with each stretch of
+  spaces and tabs as one space. Any other control character inside it is shown as U+FFFD.
 - In assembly, a number may be from -2^31 to 2^32 - 1, and a constant can only use names above it.
 - `assemble` refuses an `--out` that's its source, whether that's named or redirected to standard
   input. It can't tell what feeds a pipe. It leaves its output file alone if it finds a mistake.
