@@ -6,6 +6,7 @@
 // and may add one register. A constant can only use the names that are defined above it.
 must not panic
 
+import ./listing { Listing, SourceLine }
 import ./program { Instruction, Op, Operand, Program, Register }
 
 // Lines count from 1.
@@ -15,17 +16,42 @@ pub data Mistake { line: Int, message: Text }
 data Problem { message: Text }
 
 type Names = Map<Text, Int>
-data Statement { line: Int, text: Str }
+data Statement { line: Int, text: Str, with_label: Str }
 
 pub fn assemble(source: Str) -> Program {
-  var names = Names(), statements = List<Statement>()
+  var names = Names()
+  statements = read_statements(source, edit names)
+  parse_program(statements, names)
+}
+
+// Assembles the source, and keeps each instruction's line.
+pub fn assemble_listing(source: Str) -> Listing {
+  var names = Names()
+  statements = read_statements(source, edit names)
+  Listing {
+    code: parse_program(statements, names),
+    lines: statements.map(each => SourceLine { number: each.line, text: each.with_label }),
+  }
+}
+
+fn read_statements(source: Str, edit names: Names) -> List<Statement> {
+  var statements = List<Statement>()
   for index, line in source.lines() {
-    text = read_names(line.cut(';').0.trim(), statements.size, edit names) catch e {
+    with_label = line.cut(';').0.trim()
+    text = read_names(with_label, statements.size, edit names) catch e {
       fail Mistake { line: index + 1, message: e.message }
     }
 
-    if not text.is_empty() { statements.push(Statement { line: index + 1, text }) }
+    if not text.is_empty() {
+      statements.push(Statement { line: index + 1, text, with_label })
+    }
   }
+
+  statements
+}
+
+fn parse_program(statements: [Statement], names: Names) -> Program {
+  claim if succeeds { result.instructions.size == statements.size }
 
   instructions = statements.map(statement => {
     parse_instruction(statement.text, names) catch e {

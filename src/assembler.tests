@@ -25,6 +25,17 @@ test "labels, constants, comments and every kind of operand" {
   ]
 }
 
+test "a listing has the line of each instruction, with its label and without its comment" {
+  source = "; Twice.\r\nn = 2\r\n\r\n top:\tset r1,  n ; why\r\nend:\r\n  halt r1"
+  expect assemble_listing(source) == Listing {
+    code: assemble(source),
+    lines: [
+      SourceLine { number: 4, text: "top:\tset r1,  n" },
+      SourceLine { number: 6, text: "halt r1" },
+    ],
+  }
+}
+
 test "each mistake is explained, with its line" {
   (line, message) = each(
     ("nop", "there's no instruction 'nop'"),

@@ -3,7 +3,8 @@ must only panic explicitly
 
 import cli
 import io
-import ./assembler
+import ./assembler { Mistake }
+import ./listing { Listing }
 import ./network { Cycles, Design, MemoryCycles }
 import ./program
 import ./queues { Capacity }
@@ -13,7 +14,7 @@ import ./wiring { CoreCount }
 
 // Emulates many cores whose fetch-and-add requests merge on their way to memory.
 type Command =
-  | run(program: cli.FileOrDash, RunOptions)  // run a byte program with and without merging
+  | run(program: cli.FileOrDash, RunOptions)           // run a program with and without merging
   | assemble(source: cli.FileOrDash, AssembleOptions)  // turn assembly text into a byte program
 
 data AssembleOptions {
@@ -51,7 +52,28 @@ fn execute(command: Command) {
 }
 
 fn run(file: Path?, options: RunOptions) {
+  listing = read_program(file)
+  RunOptions { cores, queue_size, split_room, memory_cycles, max_cycles } = options
+  comparison = report.compare(
+    listing.code,
+    Design { cores, queue_size, split_room, memory_cycles },
+    max_cycles,
+  )
+  io.with_stdout(add => add(comparison.text(listing))) catch e {
+    fail Failure { exit: :output_lost, messages: ["the report is incomplete: {e}"] }
+  }
+
+  problems = comparison.problems(listing)
+  if not problems.is_empty() { fail Failure { exit: :bad_program, messages: problems } }
+}
+
+// Every byte program has a 0 byte, in the halt or the jump that ends it.
+fn read_program(file: Path?) -> Listing {
   bytes = io.reader_or_stdin(file).read_all()
+  if not bytes.has(0) {
+    return assembler.assemble_listing(bytes.utf8_lossy()) catch e { fail bad_assembly(e) }
+  }
+
   code = program.decode(bytes) catch e {
     fail Failure {
       exit: :bad_program,
@@ -59,15 +81,11 @@ fn run(file: Path?, options: RunOptions) {
     }
   }
 
-  RunOptions { cores, queue_size, split_room, memory_cycles, max_cycles } = options
-  comparison =
-    report.compare(code, Design { cores, queue_size, split_room, memory_cycles }, max_cycles)
-  io.with_stdout(add => add(comparison.text())) catch e {
-    fail Failure { exit: :output_lost, messages: ["the report is incomplete: {e}"] }
-  }
+  Listing { code }
+}
 
-  problems = comparison.problems()
-  if not problems.is_empty() { fail Failure { exit: :bad_program, messages: problems } }
+fn bad_assembly(mistake: Mistake) -> Failure {
+  Failure { exit: :bad_program, messages: ["line {mistake.line}: {mistake.message}"] }
 }
 
 fn assemble(file: Path?, out: Path?) {
@@ -76,10 +94,7 @@ fn assemble(file: Path?, out: Path?) {
   }
 
   source = io.reader_or_stdin(file).read_all().utf8_lossy()
-  code = assembler.assemble(source) catch e {
-    fail Failure { exit: :bad_program, messages: ["line {e.line}: {e.message}"] }
-  }
-
+  code = assembler.assemble(source) catch e { fail bad_assembly(e) }
   io.save_or_print(out, add => add(code.encode())) catch e {
     fail Failure { exit: :output_lost, messages: ["{e}"] }
   }

@@ -113,9 +113,77 @@ test "a fault names its core and its instruction" with scenarios {
   })
 }
 
+const two_cores_report = """
+  2 cores, 1 layer, queues of 4, room for 8 splits, 2 cycles at a bank
+
+  == With merging ==
+  cores 0-1:  0  5
+
+  words 0-7:  0  0  0  10  0  0  0  0
+
+                   most  to memory:                     to cores:
+  layer  merges  splits  mean queue  busiest  longest  mean queue  busiest  longest
+  0           1       1        0.07     0.14        1        0.14     0.14        1
+
+  == Without merging ==
+  cores 0-1:  0  5
+
+  words 0-7:  0  0  0  10  0  0  0  0
+
+                   most  to memory:                     to cores:
+  layer  merges  splits  mean queue  busiest  longest  mean queue  busiest  longest
+  0           0       0        0.22     0.44        2        0.11     0.11        1
+
+  == Summary ==
+                      merging  no merging
+  cycles                    7           9
+  instructions              6           6
+  requests                  2           2
+    merged                  1           0
+    served by memory        1           2
+  shortest delay            5           5
+  mean delay             5.00        6.00
+  longest delay             5           7
+
+  Speedup from merging: 1.29
+
+  """
+
+test "assembly text is run as its bytes are" with scenarios {
+  with_program(take_a_number, () => {
+    write_file("p.asm", "set r1, 5\nfaa r2, [3], r1\nhalt r2\n")
+    expect run_command("run p.asm -n 2") == CommandResult { stdout: two_cores_report }
+    expect run_command("assemble p.asm -o p") == CommandResult {}
+    expect run_command("run p -n 2") == CommandResult { stdout: two_cores_report }
+  })
+}
+
+test "with assembly text, a fault names its line" with scenarios {
+  with_program(take_a_number, () => {
+    result = run_command("run -", input: "; Oops.\nset r1, 1\n\ndiv r1, r1, 0\nhalt 0")
+    why = "core 0 at line 4 divided by 0"
+    expect result.exit_code == 1 and result.stdout.count("==\nStopped: {why}\n") == 2
+    expect result.stderr == "combnet: with merging, {why}\ncombnet: without merging, {why}\n"
+  })
+}
+
+test "a mistake in assembly text is reported as assemble reports it" with scenarios {
+  (source, message) = each(
+    ("set r1, 1\n\nfaa r2, [nowhere], r1\nhalt r2\n", "line 3: 'nowhere' isn't defined"),
+    ("", "line 1: the program is empty"),
+  )
+
+  with_program(take_a_number, () => {
+    for command in ["assemble", "run"] {
+      expect run_command("{command} -", input: source)
+        == CommandResult { exit_code: 1, stderr: "combnet: {message}\n" }
+    }
+  })
+}
+
 test "bad input and bad options are refused" with scenarios {
   with_program(take_a_number, () => {
-    expect run_command("run -", input: "halt r1\n") == CommandResult {
+    expect run_command("run -", input: "halt r1\0") == CommandResult {
       exit_code: 1,
       stderr: "combnet: not a byte program: instruction 0: there's no such opcode\n",
     }

@@ -1,6 +1,7 @@
 // Runs a program with and without merging, and describes the two runs.
 import parallel
 import unicode { Align }
+import ./listing { Listing }
 import ./machine { Ending, Run }
 import ./network { Cycles, Delays, Design }
 import ./program { Program }
@@ -22,16 +23,16 @@ pub fn compare(code: Program, design: Design, max_cycles: Cycles?) -> Comparison
 }
 
 // Returns a line for each run that didn't finish.
-pub fn Comparison.problems(self) -> List<Text> uses nothing {
+pub fn Comparison.problems(self, listing: Listing) -> List<Text> uses nothing {
   claim never panics
 
   var lines = List<Text>()
-  if problem(@merged.ending) is some(why) { lines.push("with merging, {why}") }
-  if problem(@unmerged.ending) is some(why) { lines.push("without merging, {why}") }
+  if problem(@merged.ending, listing) is some(why) { lines.push("with merging, {why}") }
+  if problem(@unmerged.ending, listing) is some(why) { lines.push("without merging, {why}") }
   lines
 }
 
-fn problem(ending: Ending) -> Text? {
+fn problem(ending: Ending, listing: Listing) -> Text? {
   match ending {
     :all_halted => none
     :out_of_cycles => "some cores hadn't halted at the cycle limit"
@@ -41,18 +42,18 @@ fn problem(ending: Ending) -> Text? {
         :bad_address(address) => "used address {address}, outside 0 to {memory_words - 1}"
       }
 
-      "core {at.core} at instruction {at.position} {what}"
+      "core {at.core} at {listing.place(at.position)} {what}"
     }
   }
 }
 
-pub fn Comparison.text(self) -> Text uses nothing {
+pub fn Comparison.text(self, listing: Listing) -> Text uses nothing {
   claim never panics except [totals.too_large]
 
   sections = [
     describe_design(@design),
-    describe_run("With merging", @merged),
-    describe_run("Without merging", @unmerged),
+    describe_run("With merging", @merged, listing),
+    describe_run("Without merging", @unmerged, listing),
     summary(@merged, @unmerged),
   ]
 
@@ -72,8 +73,8 @@ fn describe_design(design: Design) -> Text {
   "{parts.join(", ")}\n"
 }
 
-fn describe_run(title: Str, run: Run) -> Text {
-  stopped = if problem(run.ending) is some(why) { "Stopped: {why}\n" } else { "" }
+fn describe_run(title: Str, run: Run, listing: Listing) -> Text {
+  stopped = if problem(run.ending, listing) is some(why) { "Stopped: {why}\n" } else { "" }
   "== {title} ==\n{stopped}{results_table(run.results)}\n{memory_table(run.memory.value)}\n{layers_table(run)}"
 }
 

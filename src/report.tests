@@ -35,7 +35,8 @@ fn made_up_run(ending: Ending) -> Run {
 
 // 3 cores have 4 lines, so a mean is a total over 4 queues and 1,000 cycles.
 test "each of a run's figures is in its own place" {
-  expect describe_run("Title", made_up_run(:all_halted)) == """
+  listing = Listing { code: Program([Instruction { op: :halt }]) }
+  expect describe_run("Title", made_up_run(:all_halted), listing) == """
     == Title ==
     cores 0-2:  -1  -  20
 
