@@ -38,6 +38,10 @@ fn Delays.record(edit self, delay: Int) {
   totals.add(edit @total, delay)
 }
 
+// What became of one request. `misses` is how many queues it entered that held an addition which it
+// could have joined, if the switch had had room for the split.
+pub data Trip { address: u16, delay: Int, has_merged: Bool, misses: Int }
+
 pub data LayerTraffic { merges: Int, most_splits: Int, to_memory: Lengths, to_cores: Lengths }
 
 pub data Traffic { served: Int, delays: Delays, layers: List<LayerTraffic> }
@@ -86,6 +90,9 @@ pub type Network {
   has_moved: Bool = false,  // whether any message has, in this cycle
   in_flight: Int = 0,
   sent_at: [Time; max_lines] = [0; max_lines],
+  has_merged: [Bool; max_lines] = [false; max_lines],
+  counts_misses: Bool,  // That takes a search of each queue, which only a profile pays for.
+  misses: [Int; max_lines] = [0; max_lines],
   bank_started_at: [Time; max_lines] = [0; max_lines],
   served: Int = 0,
   delays: Delays = Delays {},
@@ -148,7 +155,7 @@ pub spec fn Network.banks_busy_in(self, cycle: Int) -> Int {
   count_after(@bank_started_at, cycle - @design.memory_cycles)
 }
 
-pub fn Network.new(design: Design) -> Network {
+pub fn Network.new(design: Design, counts_misses: Bool = false) -> Network {
   claim result.design == design and result.now == 0
   claim every core: Core { not result.is_waiting(core) }
 
@@ -159,6 +166,7 @@ pub fn Network.new(design: Design) -> Network {
     requests: Requests(design.split_room),
     to_memory: empty_rows(design.queue_size, first_row: 0),
     to_cores: empty_rows(design.queue_size, first_row: layers),
+    counts_misses,
   }
 }
 
@@ -197,6 +205,8 @@ pub fn Network.send(edit self, core: Core, request: Request) {
   @requests.begin(core, request)
   @to_memory[0].push(core, core, @now)
   @sent_at[core] = @now
+  @has_merged[core] = false
+  @misses[core] = 0
   @in_flight += 1
   @has_moved = true
   @places = proof_only(moved(@places, core, :outbound, 0))
@@ -276,6 +286,16 @@ pub fn Network.reply_to(self, core: Core) -> i32 {
   }
 
   @requests.reply_to(core)
+}
+
+// The trip of a core whose reply has come in this cycle.
+pub fn Network.trip(self, core: Core) -> Trip {
+  Trip {
+    address: @requests.address(core),
+    delay: @now - @sent_at[core],
+    has_merged: @has_merged[core],
+    misses: @misses[core],
+  }
 }
 
 fn Network.deliver_replies(edit self) -> LineSet {
@@ -516,11 +536,20 @@ inline fn Network.forward_request(
     return false
   }
 
+  if @counts_misses and @meets_match(layer, exit, core) { totals.add(edit @misses[core], 1) }
   @to_memory[layer + 1].push(exit, core, @now)
   dequeue_request(edit @to_memory, edit @stalled, layer, line, @now)
   @has_moved = true
   @places = proof_only(moved(@places, core, :outbound, layer + 1))
   true
+}
+
+// Whether a request is an addition, and the queue on this exit holds another to the same word.
+fn Network.meets_match(self, layer: Layer, exit: Line, core: Core) -> Bool {
+  address = @requests.address(core)
+  @requests.is_addition_to(core, address)
+    and @to_memory[layer + 1].first_where(exit, each => @requests.is_addition_to(each, address))
+      is not none
 }
 
 inline fn Network.merge_request(
@@ -542,6 +571,7 @@ inline fn Network.merge_request(
   switch = wiring.switch_at(line, layer)
   if not @requests.merge(keeper, joiner, switch) { return false }
   dequeue_request(edit @to_memory, edit @stalled, layer, line, @now)
+  @has_merged[joiner] = true
   totals.add(edit @merges[layer], 1)
   @most_splits[layer] = max(@most_splits[layer], @requests.splits_in(switch))
   @has_moved = true

@@ -56,6 +56,37 @@ test "additions to different words of one bank don't merge" {
   expect network.traffic().served == 4
 }
 
+// Sends a request from each of four cores at once, and returns their trips.
+fn four_trips(sent: [Request], queue_size: Capacity, split_room: Room) -> List<Trip> {
+  design = Design { cores: 4, queue_size, split_room, memory_cycles: 2 }
+  var network = Network(design, counts_misses: true)
+  _ = network.burst(sent)
+  List.filled_by(4, core => network.trip(u8(core)))
+}
+
+test "a joiner has merged, and its keeper hasn't" {
+  trips = four_trips([addition(0, 1); 4], 4, 8)
+  expect trips.map(trip => (trip.has_merged, trip.misses))
+    == [(false, 0), (true, 0), (true, 0), (true, 0)]
+}
+
+// Cores 1 and 3 follow another into the first layer's queues, and all but core 0 do in the second.
+test "with no room for splits, an addition can miss in each layer" {
+  expect four_trips([addition(0, 1); 4], 4, 0).map(trip => trip.misses) == [0, 2, 1, 2]
+}
+
+test "waiting to enter a queue isn't a miss" {
+  expect four_trips([addition(0, 1); 4], 1, 0).all(trip => trip.misses == 0)
+}
+
+test "a load, a store or another word is no match" {
+  other = each(Request { kind: each(Kind.load, :store), address: 0, operand: 0 }, addition(4, 1))
+  last = Request { kind: :load, address: 4, operand: 0 }
+  for sent in [[addition(0, 1), other, last, last], [other, addition(0, 1), last, last]] {
+    expect four_trips(sent, 4, 0).all(trip => trip.misses == 0)
+  }
+}
+
 // Taking turns by the cycle's parity would fail this, when the bank frees a place every other
 // cycle.
 test "cores that never let up can't starve another" {
@@ -144,7 +175,9 @@ fn exchange(
   seed: u32,
   make_request: fn(edit random.Rng) -> Request,
 ) -> History {
-  var rng = random.new(seed), network = Network(design), plain = PlainNetwork(design)
+  var rng = random.new(seed)
+  var network = Network(design, counts_misses: true)
+  var plain = PlainNetwork(design)
   var unsent = List.filled(design.cores, requests_each), pending = Map<Int, (Request, Int)>()
   var exchanges = List<Exchange>()
   pause = 1 + rng.below(6)
@@ -163,6 +196,7 @@ fn exchange(
     expect arrived == plain.tick()
     for (core, reply) in arrived {
       (request, sent) = pending.swap_remove(core) else panic("a reply that nobody asked for")
+      expect plain.trips.get(core) == network.trip(u8(core))
       exchanges.push(Exchange { request, reply, sent, answered: network.now })
     }
 

@@ -1,7 +1,7 @@
 // A slow and obvious network, for tests to compare the real one with. Each message is a value in a
 // list, each switch has its own list of splits, and every switch and queue is looked at in every
 // cycle. It shares only types with the real one.
-import ./network { Delays, Design, LayerTraffic, Traffic }
+import ./network { Delays, Design, LayerTraffic, Traffic, Trip }
 import ./queues { Lengths }
 import ./requests { Request }
 
@@ -26,6 +26,7 @@ pub type PlainNetwork {
   switches: List<List<Switch>>,  // by layer, and then by the lower of the two lines
   bank_cycles_left: List<Int>,
   ages: Map<Int, Int> = Map(),
+  pub readonly trips: Map<Int, Trip> = Map(),  // each core's latest
   delays: List<Int> = [],
   served: Int = 0,
   pub readonly memory: Map<u16, i32> = Map(),
@@ -51,11 +52,17 @@ fn digit(number: Int, layer: Int) -> Int { number / 2.pow(layer) % 2 }
 pub fn PlainNetwork.send(edit self, core: Int, request: Request) {
   @outward[0][core].messages.push(Message { core, request })
   @ages[core] = 0
+  @trips[core] = Trip { address: request.address, delay: 0, has_merged: false, misses: 0 }
 }
+
+fn PlainNetwork.trip(self, core: Int) -> edit Trip { @trips.get(core) else panic("no request") }
 
 // Runs a cycle, and returns the line and the value of each reply that arrives.
 pub fn PlainNetwork.tick(edit self) -> List<(Int, i32)> {
-  for core in @ages.keys() { @ages.increment(core) }
+  for core in @ages.keys() {
+    @ages.increment(core)
+    @trip(core).delay += 1
+  }
 
   var arrived = List<(Int, i32)>()
   for line in 0..@lines {
@@ -127,8 +134,10 @@ fn PlainNetwork.pass_request(edit self, layer: Int, low: Int, port: Int) -> Bool
     output[at].request.operand = output[at].request.operand +% request.operand
     switch.merges += 1
     switch.most_splits = max(switch.most_splits, switch.splits.size)
+    @trip(message.core).has_merged = true
   } else if output.size < @design.queue_size {
     output.push(message)
+    if request.kind == :add and found is not none { @trip(message.core).misses += 1 }
   } else {
     return false
   }
