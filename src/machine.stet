@@ -3,6 +3,7 @@
 import ./line_set { LineSet }
 import ./network { Cycles, Design, Network, Traffic }
 import ./processor { Fault, Processor }
+import ./profile { Profile, Profiler }
 import ./program { Program }
 import ./requests { Memory }
 import ./totals
@@ -20,6 +21,8 @@ pub data Run {
   memory: Box<Memory>,
 }
 
+pub data ProfiledRun { run: Run, profile: Profile }
+
 type Machine {
   network: Network,
   processors: [Processor; max_lines] = [Processor(); max_lines],
@@ -27,6 +30,7 @@ type Machine {
   running: LineSet,
   instructions: Int = 0,
   first_fault: CoreFault? = none,
+  profiler: Profiler?,
 }
   // A core that's waiting for a reply sends nothing more.
   claim every core: Core {
@@ -43,7 +47,7 @@ spec fn Machine.is_inside(self, code: Program) -> Bool {
   every core: Core { @processors[core].position < code.instructions.size }
 }
 
-fn Machine.new(design: Design) -> Machine {
+fn Machine.new(design: Design, take profiler: Profiler?) -> Machine {
   claim result.network.now == 0 and every core: Core { result.processors[core].position == 0 }
 
   var running = LineSet()
@@ -53,15 +57,34 @@ fn Machine.new(design: Design) -> Machine {
     running.add(u8(core))
   }
 
-  Machine { network: Network(design), running }
+  Machine { network: Network(design, counts_misses: profiler is not none), running, profiler }
 }
 
 pub fn run(code: Program, design: Design, max_cycles: Cycles?) -> Run uses nothing {
   claim never panics except [totals.too_large]
 
-  var machine = Machine(design)
+  run_with(none, code, design, max_cycles).0
+}
+
+// Makes the same run, and counts where its cycles go.
+pub fn profile(code: Program, design: Design, max_cycles: Cycles?) -> ProfiledRun uses nothing {
+  claim never panics except [totals.too_large]
+
+  (done, profiler) =
+    run_with(Profiler(code.instructions.size, design.cores), code, design, max_cycles)
+  profile = (take profiler else never).finish(done.cycles)
+  ProfiledRun { run: done, profile }
+}
+
+fn run_with(
+  take profiler: Profiler?,
+  code: Program,
+  design: Design,
+  max_cycles: Cycles?,
+) -> (Run, Profiler?) {
+  var machine = Machine(design, profiler)
   ending = machine.run(code, max_cycles)
-  Run {
+  done = Run {
     ending,
     cycles: machine.network.now,
     instructions: machine.instructions,
@@ -69,6 +92,8 @@ pub fn run(code: Program, design: Design, max_cycles: Cycles?) -> Run uses nothi
     traffic: machine.network.traffic(),
     memory: (take machine.network).into_memory(),
   }
+
+  (done, take machine.profiler)
 }
 
 fn Machine.run(edit self, code: Program, max_cycles: Cycles?) -> Ending {
@@ -153,6 +178,10 @@ fn Machine.move_network(edit self) {
     @processors[core].receive(@network.reply_to(core))
     @running.add(core)
   }
+
+  if edit @profiler is some(profiler) {
+    for core in answered.members() { profiler.count_reply(core, @network.trip(core)) }
+  }
 }
 
 fn Machine.step_cores(edit self, code: Program) {
@@ -166,6 +195,10 @@ fn Machine.step_cores(edit self, code: Program) {
 
   claim before Network.send(core: asker, request: given) {
     last Processor.step(core: asker) returned :sent(given)
+  }
+
+  if edit @profiler is some(profiler) {
+    for core in @running.members() { profiler.count_run(core, @processors[core].position) }
   }
 
   totals.add(edit @instructions, @running.size())

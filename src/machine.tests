@@ -1,5 +1,7 @@
 import random
+import ./network { Trip }
 import ./plain_network { PlainNetwork }
+import ./profile { Cost, Tally }
 import ./program { Instruction, Op }
 import ./requests { Room, memory_words }
 import ./wiring { CoreCount }
@@ -70,27 +72,46 @@ test "any program runs without a crash, and each request is served or merged" (
   expect traffic.served + traffic.layers.sum(layer => layer.merges) == traffic.delays.count
 }
 
-// Runs the real cores on the plain network, and looks at every core in every cycle.
-fn plain_run(code: Program, design: Design, max_cycles: Int) -> Run {
+// Runs the real cores on the plain network, and looks at every core in every cycle. Each of those
+// looks adds 1 to a row of the profile.
+fn plain_run(code: Program, design: Design, max_cycles: Int) -> ProfiledRun {
   var network = PlainNetwork(design), processors = List.filled(design.cores, Processor())
-  var results = List<i32?>(), waiting = Set<Int>(), faults = List<CoreFault>()
+  var results = List<i32?>(), faults = List<CoreFault>()
+  var waiting = Map<Int, Size>()  // the instruction that each core is waiting at
+  var by_instruction = List.filled(code.instructions.size, Cost {}), idle_cycles = 0
+  var by_word = List.filled(memory_words, Tally {})
   var cycles = 0, instructions = 0, has_stopped = false
   results.grow_to(design.cores, none)
   while not has_stopped or not waiting.is_empty() {
     cycles += 1
     for (core, reply) in network.tick() {
-      expect waiting.swap_remove(core)
+      position = waiting.swap_remove(core) else panic("a reply that nobody asked for")
+      trip = network.trips.get(core) else panic("no request")
+      count_plainly(edit by_instruction[position].tally, trip)
+      count_plainly(edit by_word[trip.address], trip)
       processors[core].receive(reply)
     }
 
     for core in 0..design.cores {
-      if has_stopped or waiting.has(core) or results[core] is not none { continue }
+      if waiting.get(core) is some(asked_at) {
+        by_instruction[asked_at].cycles += 1
+        continue
+      }
+
+      if has_stopped or results[core] is not none {
+        idle_cycles += 1
+        continue
+      }
+
+      position = copy processors[core].position
+      by_instruction[position].runs += 1
+      by_instruction[position].cycles += 1
       instructions += 1
       match processors[core].step(code, u8(core), design.cores) {
         :ran => {}
         :sent(request) => {
           network.send(core, request)
-          _ = waiting.add(core)
+          waiting[core] = position
         }
         :halted(result) => results[core] = result
         :faulted(fault) =>
@@ -111,7 +132,46 @@ fn plain_run(code: Program, design: Design, max_cycles: Int) -> Run {
     :all_halted
   }
 
-  Run { ending, cycles, instructions, results, traffic: network.traffic(), memory }
+  ProfiledRun {
+    run: Run { ending, cycles, instructions, results, traffic: network.traffic(), memory },
+    profile: Profile { by_instruction, idle_cycles, by_word },
+  }
+}
+
+fn count_plainly(edit tally: Tally, trip: Trip) {
+  tally.requests += 1
+  tally.cycles += trip.delay
+  if trip.has_merged { tally.merged += 1 }
+  tally.missed += trip.misses
+  if trip.delay > tally.longest_delay { tally.longest_delay = trip.delay }
+}
+
+// Checks a run against the plain one, both with a profile and without, and returns how it ended.
+fn check_run(code: Program, design: Design, max_cycles: Int) -> Ending {
+  plain = plain_run(code, design, max_cycles)
+  profiled = profile(code, design, max_cycles)
+  expect run(code, design, max_cycles) == plain.run
+  expect profiled == plain
+  check_totals(profiled, design)
+  plain.run.ending
+}
+
+// Checks that both of a profile's tables add up to the figures in the run's summary.
+fn check_totals(profiled: ProfiledRun, design: Design) {
+  Profile { by_instruction, idle_cycles, by_word } = profiled.profile
+  Run { cycles, instructions, traffic, .. } = profiled.run
+  expect by_instruction.sum(cost => cost.cycles) + idle_cycles == design.cores * cycles
+  expect by_instruction.sum(cost => cost.runs) == instructions
+
+  used_words = by_word.filter(tally => tally != Tally {})
+  for tallies in [by_instruction.map(cost => cost.tally), used_words] {
+    expect tallies.sum(tally => tally.requests) == traffic.delays.count
+    expect tallies.sum(tally => tally.cycles) == traffic.delays.total
+    expect tallies.sum(tally => tally.merged) == traffic.layers.sum(layer => layer.merges)
+    expect (tallies.map(tally => tally.longest_delay).max() else 0) == traffic.delays.longest
+  }
+
+  expect by_instruction.sum(cost => cost.tally.missed) == used_words.sum(tally => tally.missed)
 }
 
 const busy_ops: List<Op> = [
@@ -162,18 +222,12 @@ test "a whole run agrees with a plain one" (
 ) {
   code = busy_program(seed)
   design = Design { cores, queue_size, split_room: room - 1, memory_cycles }
-  expect run(code, design, 150) == plain_run(code, design, 150)
+  _ = check_run(code, design, 150)
 }
 
 test "so do runs that halt, fault and reach the cycle limit" {
   design = Design { cores: 11, queue_size: 2, split_room: 2, memory_cycles: 2 }
-  var endings = List<Ending>()
-  for seed in 0..40 {
-    done = run(busy_program(u32(seed)), design, 150)
-    expect done == plain_run(busy_program(u32(seed)), design, 150)
-    endings.push(done.ending)
-  }
-
+  endings = List.filled_by(40, seed => check_run(busy_program(u32(seed)), design, 150))
   expect endings.has(:all_halted) and endings.has(:out_of_cycles)
   expect endings.any(ending => ending is :faulted(_))
 }
@@ -191,5 +245,19 @@ test "so does a run that's stopped while slow banks are at work" (
 ) {
   code = busy_program(seed)
   design = Design { cores, queue_size, split_room: room - 1, memory_cycles }
-  expect run(code, design, max_cycles) == plain_run(code, design, max_cycles)
+  _ = check_run(code, design, max_cycles)
+}
+
+test "so does a run on hundreds of cores" {
+  (cores, queue_size, split_room) = each((256, 2, 1), (130, 256, 0))
+  design = Design { cores, queue_size, split_room, memory_cycles: 2 }
+  _ = check_run(busy_program(u32(each(0..3))), design, 60)
+}
+
+// The plain machine would take too long over these.
+test "a profile adds up when a stopped run skips billions of cycles" (seed: u32, cores: SomeCores) {
+  design = Design { cores, queue_size: 2, split_room: 1, memory_cycles: 1_000_000_000 }
+  profiled = profile(busy_program(seed), design, 20)
+  expect profiled.run == run(busy_program(seed), design, 20)
+  check_totals(profiled, design)
 }
