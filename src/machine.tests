@@ -134,7 +134,7 @@ fn plain_run(code: Program, design: Design, max_cycles: Int) -> ProfiledRun {
 
   ProfiledRun {
     run: Run { ending, cycles, instructions, results, traffic: network.traffic(), memory },
-    profile: Profile { by_instruction, idle_cycles, by_word },
+    profile: Profile { core_cycles: design.cores * cycles, by_instruction, idle_cycles, by_word },
   }
 }
 
@@ -158,7 +158,7 @@ fn check_run(code: Program, design: Design, max_cycles: Int) -> Ending {
 
 // Checks that both of a profile's tables add up to the figures in the run's summary.
 fn check_totals(profiled: ProfiledRun, design: Design) {
-  Profile { by_instruction, idle_cycles, by_word } = profiled.profile
+  Profile { by_instruction, idle_cycles, by_word, .. } = profiled.profile
   Run { cycles, instructions, traffic, .. } = profiled.run
   expect by_instruction.sum(cost => cost.cycles) + idle_cycles == design.cores * cycles
   expect by_instruction.sum(cost => cost.runs) == instructions

@@ -6,6 +6,7 @@ import io
 import ./assembler { Mistake }
 import ./listing { Listing }
 import ./network { Cycles, Design, MemoryCycles }
+import ./profile_report
 import ./program
 import ./queues { Capacity }
 import ./report
@@ -15,6 +16,7 @@ import ./wiring { CoreCount }
 // Emulates many cores whose fetch-and-add requests merge on their way to memory.
 type Command =
   | run(program: cli.FileOrDash, RunOptions)           // run a program with and without merging
+  | profile(program: cli.FileOrDash, RunOptions)       // show where those runs' cycles go
   | assemble(source: cli.FileOrDash, AssembleOptions)  // turn assembly text into a byte program
 
 data AssembleOptions {
@@ -27,6 +29,15 @@ data RunOptions {
   split_room: Room = 8,             // how many splits each switch can remember
   memory_cycles: MemoryCycles = 2,  // how long a bank takes over each request
   max_cycles: Cycles?,              // stop the cores after this many cycles
+}
+
+fn RunOptions.design(self) -> Design {
+  Design {
+    cores: @cores,
+    queue_size: @queue_size,
+    split_room: @split_room,
+    memory_cycles: @memory_cycles,
+  }
 }
 
 Command is cli.Cli
@@ -45,6 +56,7 @@ data Failure { exit: Exit, messages: List<Text> }
 fn execute(command: Command) {
   match command {
     :run(file, options) => run(file.path(), options)
+    :profile(file, options) => profile(file.path(), options)
     :assemble(file, options) => assemble(file.path(), options.out?.path())
   } catch io.Error(e) {
     fail Failure { exit: :bad_argument, messages: ["{e}"] }
@@ -53,17 +65,21 @@ fn execute(command: Command) {
 
 fn run(file: Path?, options: RunOptions) {
   listing = read_program(file)
-  RunOptions { cores, queue_size, split_room, memory_cycles, max_cycles } = options
-  comparison = report.compare(
-    listing.code,
-    Design { cores, queue_size, split_room, memory_cycles },
-    max_cycles,
-  )
-  io.with_stdout(add => add(comparison.text(listing))) catch e {
+  comparison = report.compare(listing.code, options.design(), options.max_cycles)
+  print_report(comparison.text(listing), comparison.problems(listing))
+}
+
+fn profile(file: Path?, options: RunOptions) {
+  listing = read_program(file)
+  profiles = profile_report.compare(listing.code, options.design(), options.max_cycles)
+  print_report(profiles.text(listing), profiles.runs.problems(listing))
+}
+
+fn print_report(text: Str, take problems: List<Text>) {
+  io.with_stdout(add => add(text)) catch e {
     fail Failure { exit: :output_lost, messages: ["the report is incomplete: {e}"] }
   }
 
-  problems = comparison.problems(listing)
   if not problems.is_empty() { fail Failure { exit: :bad_program, messages: problems } }
 }
 

@@ -174,7 +174,7 @@ test "a mistake in assembly text is reported as assemble reports it" with scenar
   )
 
   with_program(take_a_number, () => {
-    for command in ["assemble", "run"] {
+    for command in ["assemble", "run", "profile"] {
       expect run_command("{command} -", input: source)
         == CommandResult { exit_code: 1, stderr: "combnet: {message}\n" }
     }
@@ -246,4 +246,14 @@ test "each example leaves the right words, with and without merging" with scenar
   )
 
   with_program(take_a_number, () => { expect run_example(name, "-n 37").count(words) == 2 })
+}
+
+test "profile has the messages and exit codes of run" with scenarios {
+  arguments = each("in", "in -n 4 --max-cycles 9", "fault.asm", "damaged", "missing")
+  with_program(take_a_number, () => {
+    write_file("fault.asm", "\ncore r1\ndiv r1, r1, r1\nhalt 0")
+    write_file("damaged", "halt r1\0")
+    expect CommandResult { ..run_command("profile {arguments}"), stdout: "" }
+      == CommandResult { ..run_command("run {arguments}"), stdout: "" }
+  })
 }

@@ -35,7 +35,18 @@ pub fn Tally.add(edit self, other: Tally) {
 // The figures for an instruction. `cycles` has 1 for each run that made no request, too.
 pub data Cost { runs: Int = 0, cycles: Int = 0, tally: Tally = Tally {} }
 
-pub data Profile { by_instruction: List<Cost>, idle_cycles: Int, by_word: List<Tally> }
+pub fn Cost.add(edit self, other: Cost) {
+  totals.add(edit @runs, other.runs)
+  totals.add(edit @cycles, other.cycles)
+  @tally.add(other.tally)
+}
+
+pub data Profile {
+  core_cycles: Int,  // the cores times the run's cycles
+  by_instruction: List<Cost>,
+  idle_cycles: Int,
+  by_word: List<Tally>,
+}
 
 // A core's latest instruction, and how many of its cycles have been counted.
 data Progress { position: Size = 0, counted: Int = 0 }
@@ -73,5 +84,6 @@ pub fn Profiler.count_reply(edit self, core: Core, trip: Trip) {
 pub fn Profiler.finish(take self, cycles: Time) -> Profile {
   var idle_cycles = 0
   for core in @cores { totals.add(edit idle_cycles, cycles - core.counted) }
-  Profile { by_instruction: take @by_instruction, idle_cycles, by_word: take @by_word }
+  core_cycles = cycles.checked_mul(@cores.size) else totals.too_large()
+  Profile { core_cycles, by_instruction: take @by_instruction, idle_cycles, by_word: take @by_word }
 }

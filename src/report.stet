@@ -15,12 +15,12 @@ const values_per_row = 8
 pub data Comparison { design: Design, merged: Run, unmerged: Run }
 
 pub fn compare(code: Program, design: Design, max_cycles: Cycles?) -> Comparison uses nothing {
-  runs = parallel.map(
-    [design, Design { ..design, split_room: 0 }],
-    each => machine.run(code, each, max_cycles),
-  )
+  runs = parallel.map(both_designs(design), each => machine.run(code, each, max_cycles))
   Comparison { design, merged: runs[0], unmerged: runs[1] }
 }
+
+// With merging, and then without.
+pub fn both_designs(design: Design) -> [Design; 2] { [design, Design { ..design, split_room: 0 }] }
 
 // Returns a line for each run that didn't finish.
 pub fn Comparison.problems(self, listing: Listing) -> List<Text> uses nothing {
@@ -60,7 +60,7 @@ pub fn Comparison.text(self, listing: Listing) -> Text uses nothing {
   sections.join("\n")
 }
 
-fn describe_design(design: Design) -> Text {
+pub fn describe_design(design: Design) -> Text {
   layers = wiring.layers_for(design.cores)
   parts = [
     design.cores.with_noun("core", "cores"),
@@ -73,9 +73,14 @@ fn describe_design(design: Design) -> Text {
   "{parts.join(", ")}\n"
 }
 
+pub fn heading(title: Str, ending: Ending, listing: Listing) -> Text {
+  stopped = if problem(ending, listing) is some(why) { "Stopped: {why}\n" } else { "" }
+  "== {title} ==\n{stopped}"
+}
+
 fn describe_run(title: Str, run: Run, listing: Listing) -> Text {
-  stopped = if problem(run.ending, listing) is some(why) { "Stopped: {why}\n" } else { "" }
-  "== {title} ==\n{stopped}{results_table(run.results)}\n{memory_table(run.memory.value)}\n{layers_table(run)}"
+  heading(title, run.ending, listing)
+    + "{results_table(run.results)}\n{memory_table(run.memory.value)}\n{layers_table(run)}"
 }
 
 fn results_table(results: [i32?]) -> Text {
@@ -165,7 +170,9 @@ fn delay_cells(delays: Delays) -> List<Text> {
   [delays.shortest.with_commas(), ratio(delays.total, delays.count), delays.longest.with_commas()]
 }
 
-fn ratio(above: Int, below: Int) -> Text { (F64(above) / F64(below)).to_fixed(2).with_commas() }
+pub fn ratio(above: Int, below: Int) -> Text { two_places(F64(above) / F64(below)) }
+
+pub fn two_places(number: F64) -> Text { number.to_fixed(2).with_commas() }
 
 // Puts the first column on the left, and lines up the others as numbers.
 fn format_rows(rows: [List<Text>]) -> Text {

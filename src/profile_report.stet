@@ -1,0 +1,86 @@
+// Profiles a program with and without merging, and shows where each run's cycles went.
+import parallel
+import unicode { Align }
+import ./listing { Listing }
+import ./machine
+import ./network { Cycles, Design }
+import ./profile { Cost, Profile, Tally }
+import ./program { Program }
+import ./report { Comparison }
+import ./totals
+
+pub data Profiles { runs: Comparison, merged: Profile, unmerged: Profile }
+
+pub fn compare(code: Program, design: Design, max_cycles: Cycles?) -> Profiles uses nothing {
+  both = parallel.map(report.both_designs(design), each => machine.profile(code, each, max_cycles))
+  Profiles {
+    runs: Comparison { design, merged: both[0].run, unmerged: both[1].run },
+    merged: both[0].profile,
+    unmerged: both[1].profile,
+  }
+}
+
+pub fn Profiles.text(self, listing: Listing) -> Text uses nothing {
+  claim never panics except [totals.too_large]
+
+  sections = [
+    report.describe_design(@runs.design),
+    report.heading("With merging", @runs.merged.ending, listing) + tables(@merged, listing),
+    report.heading("Without merging", @runs.unmerged.ending, listing) + tables(@unmerged, listing),
+  ]
+
+  sections.join("\n")
+}
+
+fn tables(profile: Profile, listing: Listing) -> Text { instruction_table(profile, listing) }
+
+const tally_headings: List<Text> = ["merged", "missed", "mean delay", "longest delay"]
+
+fn instruction_table(profile: Profile, listing: Listing) -> Text {
+  whole = profile.core_cycles
+  first_heading: Text = if listing.lines.is_empty() { "number" } else { "line" }
+  var rows: List<List<Text>> = [
+    [first_heading, "runs", "cycles", "share"] + tally_headings + ["instruction"],
+  ]
+  var total = Cost { cycles: profile.idle_cycles }
+  for position, cost in profile.by_instruction {
+    (number, text) = describe_instruction(listing, position)
+    rows.push([number] + cost_cells(cost, whole) + [text])
+    total.add(cost)
+  }
+
+  rows.push(["idle", "-"] + cycle_cells(profile.idle_cycles, whole) + tally_cells(Tally {}))
+  rows.push(["total"] + cost_cells(total, whole))
+
+  // The last column is text, and those that have no alignment go on the left.
+  unicode.format_table(rows, [Align.left] + List.filled(3 + tally_headings.size, Align.right))
+}
+
+const blank = ascii_set(" \t")
+
+// Returns the first and the last cell of an instruction's row.
+fn describe_instruction(listing: Listing, position: Size) -> (Text, Text) {
+  if listing.lines.get(position) is some(line) {
+    ("{line.number}", line.text.split_in(blank).filter(word => not word.is_empty()).join(" "))
+  } else {
+    ("{position}", listing.code.instructions[position].op.mnemonic)
+  }
+}
+
+fn cost_cells(cost: Cost, whole: Int) -> List<Text> {
+  [cost.runs.with_commas()] + cycle_cells(cost.cycles, whole) + tally_cells(cost.tally)
+}
+
+fn cycle_cells(cycles: Int, whole: Int) -> List<Text> {
+  [cycles.with_commas(), "{report.two_places(100.0 * F64(cycles) / F64(whole))}%"]
+}
+
+fn tally_cells(tally: Tally) -> List<Text> {
+  if tally.requests == 0 { return ["-", "-", "-", "-"] }
+  [
+    tally.merged.with_commas(),
+    tally.missed.with_commas(),
+    report.ratio(tally.cycles, tally.requests),
+    tally.longest_delay.with_commas(),
+  ]
+}

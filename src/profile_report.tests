@@ -1,0 +1,38 @@
+import ./assembler
+
+// No machine would give these figures. They all differ, so that none can stand in for another.
+fn made_up_profile() -> Profile {
+  first = Tally { requests: 2000, cycles: 24_000, merged: 1200, missed: 3400, longest_delay: 1013 }
+  second = Tally { requests: 8, cycles: 97, merged: 3, missed: 5, longest_delay: 21 }
+  Profile {
+    core_cycles: 80_000,
+    by_instruction: [
+      Cost { runs: 2001, cycles: 24_001, tally: first },
+      Cost { runs: 11, cycles: 100, tally: second },
+      Cost { runs: 1649, cycles: 1649 },
+    ],
+    idle_cycles: 54_250,
+    by_word: [second, Tally {}, first],
+  }
+}
+
+const source = "\n".repeat(998) + "top:\t faa r1 ,\t[2],   r1 ; hot\n faa r1, [0], r1\t\nhalt\tr1"
+
+// 100 of 80,000 is 0.125%, and 97 over 8 is 12.125. Both ties round up.
+test "each of an instruction's figures is in its own place" {
+  expect instruction_table(made_up_profile(), assembler.assemble_listing(source)) == """
+    line    runs  cycles    share  merged  missed  mean delay  longest delay  instruction
+    999    2,001  24,001   30.00%   1,200   3,400       12.00          1,013  top: faa r1 , [2], r1
+    1000      11     100    0.13%       3       5       12.13             21  faa r1, [0], r1
+    1001   1,649   1,649    2.06%       -       -           -              -  halt r1
+    idle       -  54,250   67.81%       -       -           -              -
+    total  3,661  80,000  100.00%   1,203   3,405       12.00          1,013
+
+    """
+}
+
+test "a byte program's rows have numbers from 0, and only names" {
+  lines = instruction_table(made_up_profile(), Listing { code: assembler.assemble(source) }).lines()
+  expect lines[..4].map(line => "{line.cut(' ').0} {line.cut_last(' ').1 else ""}")
+    == ["number instruction", "0 faa", "1 faa", "2 halt"]
+}
