@@ -6,7 +6,7 @@ import io
 import ./assembler { Mistake }
 import ./listing { Listing }
 import ./network { Cycles, Design, MemoryCycles }
-import ./profile_report
+import ./profile_report { WordCount }
 import ./program
 import ./queues { Capacity }
 import ./report
@@ -15,8 +15,9 @@ import ./wiring { CoreCount }
 
 // Emulates many cores whose fetch-and-add requests merge on their way to memory.
 type Command =
-  | run(program: cli.FileOrDash, RunOptions)           // run a program with and without merging
-  | profile(program: cli.FileOrDash, RunOptions)       // show where those runs' cycles go
+  | run(program: cli.FileOrDash, RunOptions)  // run a program with and without merging
+  // show where those runs' cycles go
+  | profile(program: cli.FileOrDash, RunOptions, ProfileOptions)
   | assemble(source: cli.FileOrDash, AssembleOptions)  // turn assembly text into a byte program
 
 data AssembleOptions {
@@ -29,6 +30,10 @@ data RunOptions {
   split_room: Room = 8,             // how many splits each switch can remember
   memory_cycles: MemoryCycles = 2,  // how long a bank takes over each request
   max_cycles: Cycles?,              // stop the cores after this many cycles
+}
+
+data ProfileOptions {
+  words: WordCount = 10,  // how many words to list
 }
 
 fn RunOptions.design(self) -> Design {
@@ -56,7 +61,7 @@ data Failure { exit: Exit, messages: List<Text> }
 fn execute(command: Command) {
   match command {
     :run(file, options) => run(file.path(), options)
-    :profile(file, options) => profile(file.path(), options)
+    :profile(file, options, shown) => profile(file.path(), options, shown.words)
     :assemble(file, options) => assemble(file.path(), options.out?.path())
   } catch io.Error(e) {
     fail Failure { exit: :bad_argument, messages: ["{e}"] }
@@ -69,10 +74,10 @@ fn run(file: Path?, options: RunOptions) {
   print_report(comparison.text(listing), comparison.problems(listing))
 }
 
-fn profile(file: Path?, options: RunOptions) {
+fn profile(file: Path?, options: RunOptions, words: WordCount) {
   listing = read_program(file)
   profiles = profile_report.compare(listing.code, options.design(), options.max_cycles)
-  print_report(profiles.text(listing), profiles.runs.problems(listing))
+  print_report(profiles.text(listing, words), profiles.runs.problems(listing))
 }
 
 fn print_report(text: Str, take problems: List<Text>) {

@@ -257,3 +257,33 @@ test "profile has the messages and exit codes of run" with scenarios {
       == CommandResult { ..run_command("run {arguments}"), stdout: "" }
   })
 }
+
+test "profile lists 10 words, or as many as --words says" with scenarios {
+  with_program(
+    [Instruction { op: :core, d: 1 }, Instruction { op: :load, b: 1 }, Instruction { op: :halt }],
+    () => {
+      for (option, listed) in [
+        ("", 10),
+        ("--words 1", 1),
+        ("--words 15", 15),
+        ("--words 16", 16),
+        ("--words 65536", 16),
+      ] {
+        text = run_command("profile in {option}").stdout
+        rows = (text.cut_text("\nword ").1 else "").cut_text("\n\n").0.lines()[1..]
+        labels = List.filled_by(listed, word => "{word}")
+          + if listed < 16 { ["others"] } else { [] }
+        expect rows.map(row => "{row.cut(' ').0}") == labels
+      }
+
+      for command in [
+        "profile in --words 0",
+        "profile in --words 65537",
+        "profile in -n 0",
+        "run in --words 1",
+      ] {
+        expect run_command(command).exit_code == 2
+      }
+    },
+  )
+}

@@ -7,7 +7,10 @@ import ./network { Cycles, Design }
 import ./profile { Cost, Profile, Tally }
 import ./program { Program }
 import ./report { Comparison }
+import ./requests { memory_words }
 import ./totals
+
+pub type WordCount = Int where 1 <= it <= memory_words
 
 pub data Profiles { runs: Comparison, merged: Profile, unmerged: Profile }
 
@@ -20,19 +23,22 @@ pub fn compare(code: Program, design: Design, max_cycles: Cycles?) -> Profiles u
   }
 }
 
-pub fn Profiles.text(self, listing: Listing) -> Text uses nothing {
+pub fn Profiles.text(self, listing: Listing, words: WordCount) -> Text uses nothing {
   claim never panics except [totals.too_large]
 
   sections = [
     report.describe_design(@runs.design),
-    report.heading("With merging", @runs.merged.ending, listing) + tables(@merged, listing),
-    report.heading("Without merging", @runs.unmerged.ending, listing) + tables(@unmerged, listing),
+    report.heading("With merging", @runs.merged.ending, listing) + tables(@merged, listing, words),
+    report.heading("Without merging", @runs.unmerged.ending, listing)
+      + tables(@unmerged, listing, words),
   ]
 
   sections.join("\n")
 }
 
-fn tables(profile: Profile, listing: Listing) -> Text { instruction_table(profile, listing) }
+fn tables(profile: Profile, listing: Listing, words: WordCount) -> Text {
+  "{instruction_table(profile, listing)}\n{word_table(profile, words)}"
+}
 
 const tally_headings: List<Text> = ["merged", "missed", "mean delay", "longest delay"]
 
@@ -65,6 +71,33 @@ fn describe_instruction(listing: Listing, position: Size) -> (Text, Text) {
   } else {
     ("{position}", listing.code.instructions[position].op.mnemonic)
   }
+}
+
+fn word_table(profile: Profile, words: WordCount) -> Text {
+  var used = List<(Int, Tally)>()
+  for word, tally in profile.by_word {
+    if tally.requests > 0 { used.push((word, tally)) }
+  }
+
+  if used.is_empty() { return "no requests\n" }
+  used.sort_with((a, b) => a.1.cycles > b.1.cycles)  // It's stable, so the lower word wins a tie.
+
+  var rows: List<List<Text>> = [["word", "requests", "cycles", "share"] + tally_headings]
+  var others = Tally {}
+  for rank, (word, tally) in used {
+    if rank < words {
+      rows.push(word_row("{word}", tally, profile.core_cycles))
+    } else {
+      others.add(tally)
+    }
+  }
+
+  if used.size > words { rows.push(word_row("others", others, profile.core_cycles)) }
+  report.format_rows(rows)
+}
+
+fn word_row(label: Str, tally: Tally, whole: Int) -> List<Text> {
+  [label, tally.requests.with_commas()] + cycle_cells(tally.cycles, whole) + tally_cells(tally)
 }
 
 fn cost_cells(cost: Cost, whole: Int) -> List<Text> {

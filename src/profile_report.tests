@@ -36,3 +36,33 @@ test "a byte program's rows have numbers from 0, and only names" {
   expect lines[..4].map(line => "{line.cut(' ').0} {line.cut_last(' ').1 else ""}")
     == ["number instruction", "0 faa", "1 faa", "2 halt"]
 }
+
+test "each of a word's figures is in its own place, and an unused word has no row" {
+  expect word_table(made_up_profile(), each(2, 3, 65_536)) == """
+    word  requests  cycles   share  merged  missed  mean delay  longest delay
+    2        2,000  24,000  30.00%   1,200   3,400       12.00          1,013
+    0            8      97   0.12%       3       5       12.13             21
+
+    """
+}
+
+test "the lower word wins a tie, and the words that aren't listed are gathered" {
+  var by_word = List.filled(memory_words, Tally {})
+  by_word[3] = Tally { requests: 1, cycles: 30, merged: 1, missed: 2, longest_delay: 30 }
+  by_word[9] = Tally { requests: 4, cycles: 40, merged: 2, missed: 4, longest_delay: 11 }
+  for word in [1000, 65_535] {
+    by_word[word] = Tally { requests: 2, cycles: 50, longest_delay: 25 }
+  }
+
+  expect word_table(Profile { ..made_up_profile(), core_cycles: 200, by_word }, 2) == """
+    word    requests  cycles   share  merged  missed  mean delay  longest delay
+    1000           2      50  25.00%       0       0       25.00             25
+    65535          2      50  25.00%       0       0       25.00             25
+    others         5      70  35.00%       3       6       14.00             30
+
+    """
+}
+
+test "with no requests, there's no table by word" {
+  expect word_table(Profile { ..made_up_profile(), by_word: [Tally {}] }, 10) == "no requests\n"
+}

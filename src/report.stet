@@ -175,7 +175,7 @@ pub fn ratio(above: Int, below: Int) -> Text { two_places(F64(above) / F64(below
 pub fn two_places(number: F64) -> Text { number.to_fixed(2).with_commas() }
 
 // Puts the first column on the left, and lines up the others as numbers.
-fn format_rows(rows: [List<Text>]) -> Text {
+pub fn format_rows(rows: [List<Text>]) -> Text {
   columns = rows.map(row => row.size).max() else 0
   unicode.format_table(rows, List.filled_by(columns, i => if i == 0 {
     Align.left
