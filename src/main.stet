@@ -16,7 +16,7 @@ import ./wiring { CoreCount }
 // Emulates many cores whose fetch-and-add requests merge on their way to memory.
 type Command =
   | run(program: cli.FileOrDash, RunOptions)  // run a program with and without merging
-  // show where those runs' cycles go
+  // show where the cycles go, by instruction and by word
   | profile(program: cli.FileOrDash, RunOptions, ProfileOptions)
   | assemble(source: cli.FileOrDash, AssembleOptions)  // turn assembly text into a byte program
 
