@@ -1,5 +1,6 @@
 // The whole machine. In each cycle the network moves, and then each core that isn't waiting for a
 // reply runs one instruction.
+import hint
 import ./line_set { LineSet }
 import ./network { Cycles, Design, Network, Traffic }
 import ./processor { Fault, Processor }
@@ -30,7 +31,6 @@ type Machine {
   running: LineSet,
   instructions: Int = 0,
   first_fault: CoreFault? = none,
-  profiler: Profiler?,
 }
   // A core that's waiting for a reply sends nothing more.
   claim every core: Core {
@@ -47,7 +47,7 @@ spec fn Machine.is_inside(self, code: Program) -> Bool {
   every core: Core { @processors[core].position < code.instructions.size }
 }
 
-fn Machine.new(design: Design, take profiler: Profiler?) -> Machine {
+fn Machine.new(design: Design, counts_misses: Bool) -> Machine {
   claim result.network.now == 0 and every core: Core { result.processors[core].position == 0 }
 
   var running = LineSet()
@@ -57,34 +57,30 @@ fn Machine.new(design: Design, take profiler: Profiler?) -> Machine {
     running.add(u8(core))
   }
 
-  Machine { network: Network(design, counts_misses: profiler is not none), running, profiler }
+  Machine { network: Network(design, counts_misses), running }
 }
 
 pub fn run(code: Program, design: Design, max_cycles: Cycles?) -> Run uses nothing {
   claim never panics except [totals.too_large]
 
-  run_with(none, code, design, max_cycles).0
+  var profiler: Profiler? = none
+  run_with(edit profiler, code, design, max_cycles)
 }
 
 // Makes the same run, and counts where its cycles go.
 pub fn profile(code: Program, design: Design, max_cycles: Cycles?) -> ProfiledRun uses nothing {
   claim never panics except [totals.too_large]
 
-  (done, profiler) =
-    run_with(Profiler(code.instructions.size, design.cores), code, design, max_cycles)
+  var profiler: Profiler? = Profiler(code.instructions.size, design.cores)
+  done = run_with(edit profiler, code, design, max_cycles)
   profile = (take profiler else never).finish(done.cycles)
   ProfiledRun { run: done, profile }
 }
 
-fn run_with(
-  take profiler: Profiler?,
-  code: Program,
-  design: Design,
-  max_cycles: Cycles?,
-) -> (Run, Profiler?) {
-  var machine = Machine(design, profiler)
-  ending = machine.run(code, max_cycles)
-  done = Run {
+fn run_with(edit profiler: Profiler?, code: Program, design: Design, max_cycles: Cycles?) -> Run {
+  var machine = Machine(design, counts_misses: profiler is not none)
+  ending = machine.run(code, max_cycles, edit profiler)
+  Run {
     ending,
     cycles: machine.network.now,
     instructions: machine.instructions,
@@ -92,11 +88,9 @@ fn run_with(
     traffic: machine.network.traffic(),
     memory: (take machine.network).into_memory(),
   }
-
-  (done, take machine.profiler)
 }
 
-fn Machine.run(edit self, code: Program, max_cycles: Cycles?) -> Ending {
+fn Machine.run(edit self, code: Program, max_cycles: Cycles?, edit profiler: Profiler?) -> Ending {
   proved require @is_inside(code), @network.now == 0
   claim never allocates
 
@@ -112,10 +106,16 @@ fn Machine.run(edit self, code: Program, max_cycles: Cycles?) -> Ending {
   }
 
   loop {
-    @move_network()
+    answered = @move_network()
+    if edit profiler is some(watcher) {
+      hint.cold_path()  // This keeps a run with no profile as fast as it can be.
+      @count_replies(answered, edit watcher)
+      @count_runs(edit watcher)
+    }
+
     @step_cores(code)
     if @ending(max_cycles) is some(ending) {
-      @drain()
+      @drain(edit profiler)
       return ending
     }
   }
@@ -123,7 +123,7 @@ fn Machine.run(edit self, code: Program, max_cycles: Cycles?) -> Ending {
 
 // Once the cores have stopped, every request that's still in flight is answered. Each iteration
 // moves a request or brings a bank to the end of its work, so slow banks don't make this slow.
-fn Machine.drain(edit self) {
+fn Machine.drain(edit self, edit profiler: Profiler?) {
   claim @network.is_idle()
   claim terminates
   claim @network.design == old @network.design
@@ -131,7 +131,8 @@ fn Machine.drain(edit self) {
   while not @network.is_idle() {
     decreases (@network.moves_left(), @network.banks_busy_in(@network.now + 1))
 
-    @move_network()
+    answered = @move_network()
+    if edit profiler is some(watcher) { @count_replies(answered, edit watcher) }
     @network.skip_still_cycles()
   }
 }
@@ -143,7 +144,8 @@ fn Machine.ending(self, max_cycles: Cycles?) -> Ending? {
   if @network.now == max_cycles { :out_of_cycles } else { none }
 }
 
-fn Machine.move_network(edit self) {
+// Returns the cores that a reply reached.
+fn Machine.move_network(edit self) -> LineSet {
   // A core whose wait ends is given its own reply, and the others are left alone.
   claim every core: Core {
     if (old @network).is_waiting(core) and not @network.is_waiting(core) {
@@ -179,9 +181,7 @@ fn Machine.move_network(edit self) {
     @running.add(core)
   }
 
-  if edit @profiler is some(profiler) {
-    for core in answered.members() { profiler.count_reply(core, @network.trip(core)) }
-  }
+  answered
 }
 
 fn Machine.step_cores(edit self, code: Program) {
@@ -195,10 +195,6 @@ fn Machine.step_cores(edit self, code: Program) {
 
   claim before Network.send(core: asker, request: given) {
     last Processor.step(core: asker) returned :sent(given)
-  }
-
-  if edit @profiler is some(profiler) {
-    for core in @running.members() { profiler.count_run(core, @processors[core].position) }
   }
 
   totals.add(edit @instructions, @running.size())
@@ -219,4 +215,13 @@ fn Machine.step_cores(edit self, code: Program) {
 
     @running.remove(core)
   }
+}
+
+fn Machine.count_replies(self, answered: LineSet, edit profiler: Profiler) {
+  for core in answered.members() { profiler.count_reply(core, @network.trip(core)) }
+}
+
+// Counts the instructions that the cores are about to run.
+fn Machine.count_runs(self, edit profiler: Profiler) {
+  for core in @running.members() { profiler.count_run(core, @processors[core].position) }
 }

@@ -8,6 +8,7 @@
 // can take a place that was freed in the same cycle.
 part proofs/network
 
+import hint
 import ./line_set { LineSet }
 import ./queues { Capacity, Lengths, Row, Time }
 import ./requests { Asked, Memory, Phase, Request, Requests, Room }
@@ -536,7 +537,11 @@ inline fn Network.forward_request(
     return false
   }
 
-  if @counts_misses and @meets_match(layer, exit, core) { totals.add(edit @misses[core], 1) }
+  if @counts_misses {
+    hint.cold_path()  // Only a profile comes this way.
+    if @is_miss(layer, exit, core) { totals.add(edit @misses[core], 1) }
+  }
+
   @to_memory[layer + 1].push(exit, core, @now)
   dequeue_request(edit @to_memory, edit @stalled, layer, line, @now)
   @has_moved = true
@@ -544,8 +549,8 @@ inline fn Network.forward_request(
   true
 }
 
-// Whether a request is an addition, and the queue on this exit holds another to the same word.
-fn Network.meets_match(self, layer: Layer, exit: Line, core: Core) -> Bool {
+// An addition that enters a queue with a match in it would have merged, if its switch had had room.
+fn Network.is_miss(self, layer: Layer, exit: Line, core: Core) -> Bool {
   address = @requests.address(core)
   @requests.is_addition_to(core, address)
     and @to_memory[layer + 1].first_where(exit, each => @requests.is_addition_to(each, address))
