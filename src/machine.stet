@@ -4,7 +4,7 @@ import hint
 import ./line_set { LineSet }
 import ./network { Cycles, Design, Network, Traffic }
 import ./processor { Fault, Processor }
-import ./profile { Profile, Profiler }
+import ./profile { Profile, Profiler, tables_agree }
 import ./program { Program }
 import ./requests { Memory }
 import ./totals
@@ -47,7 +47,29 @@ spec fn Machine.is_inside(self, code: Program) -> Bool {
   every core: Core { @processors[core].position < code.instructions.size }
 }
 
+// Whether a profiler has counted a waiting core's cycles up to the one in which it sent its
+// request, and no core's beyond this one.
+spec fn Machine.is_watched_by(self, profiler: Profiler) -> Bool {
+  profiler.cores.size == @network.design.cores and every core: Core {
+    if core < profiler.cores.size {
+      profiler.cores[core].counted <= @network.now
+        and (not @network.is_waiting(core)
+          or profiler.cores[core].counted == @network.sent_in(core))
+    }
+  }
+}
+
+// Whether it has counted the cycles of each core that's running up to this one.
+spec fn Machine.is_counted_to(self, profiler: Profiler, cycle: Int) -> Bool {
+  every core: Core {
+    if @running.has(core) {
+      core < profiler.cores.size and profiler.cores[core].counted == cycle
+    }
+  }
+}
+
 fn Machine.new(design: Design, counts_misses: Bool) -> Machine {
+  claim result.network.design == design and every core: Core { not result.network.is_waiting(core) }
   claim result.network.now == 0 and every core: Core { result.processors[core].position == 0 }
 
   var running = LineSet()
@@ -71,6 +93,12 @@ pub fn run(code: Program, design: Design, max_cycles: Cycles?) -> Run uses nothi
 pub fn profile(code: Program, design: Design, max_cycles: Cycles?) -> ProfiledRun uses nothing {
   claim never panics except [totals.too_large]
 
+  // Every cycle of every core is counted exactly once, however the run ends.
+  claim result.profile.adds_up_to(design.cores * result.run.cycles)
+  claim result.profile.core_cycles == design.cores * result.run.cycles
+  claim tables_agree(result.profile.by_instruction, result.profile.by_word)
+  claim result.profile.by_instruction.size == code.instructions.size
+
   var profiler: Profiler? = Profiler(code.instructions.size, design.cores)
   done = run_with(edit profiler, code, design, max_cycles)
   profile = (take profiler else never).finish(done.cycles)
@@ -78,6 +106,19 @@ pub fn profile(code: Program, design: Design, max_cycles: Cycles?) -> ProfiledRu
 }
 
 fn run_with(edit profiler: Profiler?, code: Program, design: Design, max_cycles: Cycles?) -> Run {
+  proved require if profiler is some(watcher) {
+    watcher.by_instruction.size == code.instructions.size
+      and watcher.cores.size == design.cores
+      and every core in watcher.cores { core.counted == 0 }
+  }
+
+  claim (profiler is none) == (old profiler is none)
+  claim if profiler is some(watcher) {
+    watcher.by_instruction.size == code.instructions.size
+      and watcher.cores.size == design.cores
+      and every core in watcher.cores { core.counted <= result.cycles }
+  }
+
   var machine = Machine(design, counts_misses: profiler is not none)
   ending = machine.run(code, max_cycles, edit profiler)
   Run {
@@ -92,7 +133,17 @@ fn run_with(edit profiler: Profiler?, code: Program, design: Design, max_cycles:
 
 fn Machine.run(edit self, code: Program, max_cycles: Cycles?, edit profiler: Profiler?) -> Ending {
   proved require @is_inside(code), @network.now == 0
+  proved require if profiler is some(watcher) {
+    watcher.by_instruction.size == code.instructions.size
+      and @is_watched_by(watcher)
+      and @is_counted_to(watcher, 0)
+  }
+
   claim never allocates
+  claim @network.design == old @network.design and (profiler is none) == (old profiler is none)
+  claim if profiler is some(watcher) {
+    watcher.by_instruction.size == code.instructions.size and @is_watched_by(watcher)
+  }
 
   // However the run ends, no request is left in flight.
   claim @network.is_idle()
@@ -106,6 +157,14 @@ fn Machine.run(edit self, code: Program, max_cycles: Cycles?, edit profiler: Pro
   }
 
   loop {
+    invariant @network.design == old @network.design
+      and (profiler is none) == (old profiler is none)
+    invariant if profiler is some(watcher) {
+      watcher.by_instruction.size == code.instructions.size
+        and @is_watched_by(watcher)
+        and @is_counted_to(watcher, @network.now)
+    }
+
     answered = @move_network()
     if edit profiler is some(watcher) {
       hint.cold_path()  // This keeps a run with no profile as fast as it can be.
@@ -124,12 +183,17 @@ fn Machine.run(edit self, code: Program, max_cycles: Cycles?, edit profiler: Pro
 // Once the cores have stopped, every request that's still in flight is answered. Each iteration
 // moves a request or brings a bank to the end of its work, so slow banks don't make this slow.
 fn Machine.drain(edit self, edit profiler: Profiler?) {
+  proved require if profiler is some(watcher) { @is_watched_by(watcher) }
+  claim profiler?.by_instruction.size == (old profiler)?.by_instruction.size
+  claim if profiler is some(watcher) { @is_watched_by(watcher) }
   claim @network.is_idle()
   claim terminates
   claim @network.design == old @network.design
 
   while not @network.is_idle() {
     decreases (@network.moves_left(), @network.banks_busy_in(@network.now + 1))
+    invariant profiler?.by_instruction.size == (old profiler)?.by_instruction.size
+    invariant if profiler is some(watcher) { @is_watched_by(watcher) }
 
     answered = @move_network()
     if edit profiler is some(watcher) { @count_replies(answered, edit watcher) }
@@ -153,6 +217,13 @@ fn Machine.move_network(edit self) -> LineSet {
     } else {
       @processors[core] == (old @processors)[core]
     }
+  }
+
+  claim every core: Core {
+    result.has(core) == ((old @network).is_waiting(core) and not @network.is_waiting(core))
+      and @network.is_waiting(core) == ((old @network).is_waiting(core) and not result.has(core))
+      and @running.has(core) == ((old @running).has(core) or result.has(core))
+      and @network.sent_in(core) == (old @network).sent_in(core)
   }
 
   claim @network.now == old @network.now + 1
@@ -184,9 +255,23 @@ fn Machine.move_network(edit self) -> LineSet {
   answered
 }
 
+// No core has begun to run, and one that has begun to wait sent its request in this cycle.
+spec fn Machine.has_stepped(self, earlier: Machine) -> Bool {
+  every core: Core {
+    if earlier.running.has(core) {
+      not @network.is_waiting(core) or @network.sent_in(core) == @network.now
+    } else {
+      not @running.has(core)
+        and @network.is_waiting(core) == earlier.network.is_waiting(core)
+        and @network.sent_in(core) == earlier.network.sent_in(core)
+    }
+  }
+}
+
 fn Machine.step_cores(edit self, code: Program) {
   proved require @is_inside(code)
   claim @is_inside(code) and @network.now == old @network.now
+  claim @has_stepped(old self)
 
   // The network is given each request that a core makes, and no other.
   claim after Processor.step(core: asker) returned :sent(made) {
@@ -199,7 +284,7 @@ fn Machine.step_cores(edit self, code: Program) {
 
   totals.add(edit @instructions, @running.size())
   for core in @running.members() {
-    invariant @is_inside(code)
+    invariant @is_inside(code) and @has_stepped(old self)
     invariant every each: Core {
       if _rest.holds(each) { @running.has(each) }
     }
@@ -218,10 +303,48 @@ fn Machine.step_cores(edit self, code: Program) {
 }
 
 fn Machine.count_replies(self, answered: LineSet, edit profiler: Profiler) {
-  for core in answered.members() { profiler.count_reply(core, @network.trip(core)) }
+  proved require every core: Core {
+    if answered.has(core) {
+      core < profiler.cores.size
+        and profiler.cores[core].counted == @network.sent_in(core) < @network.now
+    }
+  }
+
+  claim profiler.has_counted(old profiler, @network.now - 1, core => answered.has(core))
+
+  for core in answered.members() {
+    decreases _rest.measure()
+    invariant every each: Core {
+      if _rest.holds(each) { answered.has(each) }
+    }
+
+    invariant profiler.has_counted(
+      old profiler,
+      @network.now - 1,
+      each => answered.has(each) and not _rest.holds(each),
+    )
+
+    profiler.count_reply(core, @network.trip(core), @network.now)
+  }
 }
 
 // Counts the instructions that the cores are about to run.
 fn Machine.count_runs(self, edit profiler: Profiler) {
-  for core in @running.members() { profiler.count_run(core, @processors[core].position) }
+  proved require @is_counted_to(profiler, @network.now - 1)
+  proved require every core: Core { @processors[core].position < profiler.by_instruction.size }
+  claim profiler.has_counted(old profiler, @network.now, core => @running.has(core))
+
+  for core in @running.members() {
+    invariant every each: Core {
+      if _rest.holds(each) { @running.has(each) }
+    }
+
+    invariant profiler.has_counted(
+      old profiler,
+      @network.now,
+      each => @running.has(each) and not _rest.holds(each),
+    )
+
+    profiler.count_run(core, @processors[core].position, @network.now)
+  }
 }

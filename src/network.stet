@@ -136,6 +136,9 @@ spec fn are_within(rows: Rows, queue_size: Capacity) -> Bool {
 // Whether a core has a request in flight.
 pub spec fn Network.is_waiting(self, core: Core) -> Bool { @place(core).phase != :idle }
 
+// The cycle in which a core sent its latest request.
+pub spec fn Network.sent_in(self, core: Core) -> Time { @sent_at[core] }
+
 // A core's latest request.
 pub spec fn Network.asked(self, core: Core) -> Asked? { @requests.asked[core] }
 

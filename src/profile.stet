@@ -48,12 +48,53 @@ pub data Profile {
   by_word: List<Tally>,
 }
 
-// A core's latest instruction, and how many of its cycles have been counted.
-data Progress { position: Size = 0, counted: Int = 0 }
+// Whether the table by instruction has this many cycles in all.
+pub spec fn Profile.adds_up_to(self, cycles: Int) -> Bool {
+  @idle_cycles >= 0 and @by_instruction.sum(cost => cost.cycles) + @idle_cycles == cycles
+}
 
-pub type Profiler { by_instruction: List<Cost>, by_word: List<Tally>, cores: List<Progress> }
+pub spec fn tables_agree(by_instruction: [Cost], by_word: [Tally]) -> Bool {
+  by_instruction.sum(cost => cost.tally.requests) == by_word.sum(tally => tally.requests)
+    and by_instruction.sum(cost => cost.tally.cycles) == by_word.sum(tally => tally.cycles)
+    and by_instruction.sum(cost => cost.tally.merged) == by_word.sum(tally => tally.merged)
+    and by_instruction.sum(cost => cost.tally.missed) == by_word.sum(tally => tally.missed)
+}
+
+// A core's latest instruction, and the last of its cycles that has been counted.
+pub data Progress { position: Size = 0, counted: Time = 0 }
+
+pub type Profiler {
+  pub readonly by_instruction: List<Cost>,
+  by_word: List<Tally>,
+  pub readonly cores: List<Progress>,
+}
+  claim @by_word.size == memory_words
+  claim every core in @cores { core.position < @by_instruction.size }
+  // The rows hold the cycles that have been counted, and no others.
+  claim @by_instruction.sum(cost => cost.cycles) == @cores.sum(core => core.counted)
+  claim tables_agree(@by_instruction, @by_word)
+
+// Whether some of the cores have been counted up to this cycle, and the others are as they were.
+pub spec fn Profiler.has_counted(
+  self,
+  earlier: Profiler,
+  cycle: Int,
+  is_chosen: fn(Core) -> Bool,
+) -> Bool {
+  @by_instruction.size == earlier.by_instruction.size
+    and @cores.size == earlier.cores.size
+    and every core: Core {
+      if core < @cores.size {
+        @cores[core].counted == if is_chosen(core) { cycle } else { earlier.cores[core].counted }
+      }
+    }
+}
 
 pub fn Profiler.new(instructions: Size, cores: CoreCount) -> Profiler {
+  require instructions > 0
+  claim result.by_instruction.size == instructions and result.cores.size == cores
+  claim every core in result.cores { core.counted == 0 }
+
   Profiler {
     by_instruction: List.filled(instructions, Cost {}),
     by_word: List.filled(memory_words, Tally {}),
@@ -62,28 +103,48 @@ pub fn Profiler.new(instructions: Size, cores: CoreCount) -> Profiler {
 }
 
 // Counts the cycle in which a core runs an instruction.
-pub fn Profiler.count_run(edit self, core: Core, position: Size) {
-  @cores[core].position = position
-  totals.add(edit @cores[core].counted, 1)
+pub fn Profiler.count_run(edit self, core: Core, position: Size, now: Time) {
+  require core < @cores.size, position < @by_instruction.size
+  proved require @cores[core].counted == now - 1  // No cycle is skipped, or counted again.
+  claim @cores == (old @cores).with_item_at(core, Progress { position, counted: now })
+  claim @by_instruction.size == old @by_instruction.size
+
+  @cores[core] = Progress { position, counted: now }
   totals.add(edit @by_instruction[position].runs, 1)
   totals.add(edit @by_instruction[position].cycles, 1)
 }
 
 // Counts the cycles that a core spent waiting, after the one in which it sent its request and
-// before the one in which the reply came.
-pub fn Profiler.count_reply(edit self, core: Core, trip: Trip) {
-  waited = trip.delay - 1
+// before this one, in which the reply came.
+pub fn Profiler.count_reply(edit self, core: Core, trip: Trip, now: Time) {
+  require core < @cores.size, 1 <= trip.delay <= now
+  proved require @cores[core].counted == now - trip.delay  // No cycle is skipped, or counted again.
+  claim @cores
+    == (old @cores).with_item_at(core, Progress { ..(old @cores)[core], counted: now - 1 })
+  claim @by_instruction.size == old @by_instruction.size
+
   position = @cores[core].position
-  totals.add(edit @cores[core].counted, waited)
-  totals.add(edit @by_instruction[position].cycles, waited)
+  @cores[core].counted = now - 1
+  totals.add(edit @by_instruction[position].cycles, trip.delay - 1)
   @by_instruction[position].tally.add(Tally.of(trip))
   @by_word[trip.address].add(Tally.of(trip))
 }
 
 // A core that has halted or been stopped never runs again, so the rest of its cycles are idle.
 pub fn Profiler.finish(take self, cycles: Time) -> Profile {
+  proved require every core in @cores { core.counted <= cycles }
+  claim result.core_cycles == old @cores.size * cycles and result.adds_up_to(result.core_cycles)
+  claim tables_agree(result.by_instruction, result.by_word)
+  claim result.by_instruction.size == old @by_instruction.size
+
   var idle_cycles = 0
-  for core in @cores { totals.add(edit idle_cycles, cycles - core.counted) }
+  for done, core in @cores {
+    invariant idle_cycles >= 0
+      and idle_cycles + @cores[..done].sum(each => each.counted) == done * cycles
+
+    totals.add(edit idle_cycles, cycles - core.counted)
+  }
+
   core_cycles = cycles.checked_mul(@cores.size) else totals.too_large()
   Profile { core_cycles, by_instruction: take @by_instruction, idle_cycles, by_word: take @by_word }
 }

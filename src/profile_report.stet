@@ -14,7 +14,14 @@ pub type WordCount = Int where 1 <= it <= memory_words
 
 pub data Profiles { runs: Comparison, merged: Profile, unmerged: Profile }
 
+pub spec fn Profiles.are_of(self, code: Program) -> Bool {
+  @merged.by_instruction.size == code.instructions.size
+    and @unmerged.by_instruction.size == code.instructions.size
+}
+
 pub fn compare(code: Program, design: Design, max_cycles: Cycles?) -> Profiles uses nothing {
+  claim result.are_of(code)
+
   both = parallel.map(report.both_designs(design), each => machine.profile(code, each, max_cycles))
   Profiles {
     runs: Comparison { design, merged: both[0].run, unmerged: both[1].run },
@@ -24,6 +31,7 @@ pub fn compare(code: Program, design: Design, max_cycles: Cycles?) -> Profiles u
 }
 
 pub fn Profiles.text(self, listing: Listing, words: WordCount) -> Text uses nothing {
+  proved require @are_of(listing.code)
   claim never panics except [totals.too_large]
 
   sections = [
@@ -37,12 +45,16 @@ pub fn Profiles.text(self, listing: Listing, words: WordCount) -> Text uses noth
 }
 
 fn tables(profile: Profile, listing: Listing, words: WordCount) -> Text {
+  require profile.by_instruction.size == listing.code.instructions.size
+
   "{instruction_table(profile, listing)}\n{word_table(profile, words)}"
 }
 
 const tally_headings: List<Text> = ["merged", "missed", "mean delay", "longest delay"]
 
 fn instruction_table(profile: Profile, listing: Listing) -> Text {
+  require profile.by_instruction.size == listing.code.instructions.size
+
   whole = profile.core_cycles
   first_heading: Text = if listing.lines.is_empty() { "number" } else { "line" }
   var rows: List<List<Text>> = [
@@ -66,6 +78,8 @@ const blank = ascii_set(" \t")
 
 // Returns the first and the last cell of an instruction's row.
 fn describe_instruction(listing: Listing, position: Size) -> (Text, Text) {
+  require position < listing.code.instructions.size
+
   if listing.lines.get(position) is some(line) {
     ("{line.number}", line.text.split_in(blank).filter(word => not word.is_empty()).join(" "))
   } else {
