@@ -157,8 +157,6 @@ fn Machine.run(edit self, code: Program, max_cycles: Cycles?, edit profiler: Pro
   }
 
   loop {
-    invariant @network.design == old @network.design
-      and (profiler is none) == (old profiler is none)
     invariant if profiler is some(watcher) {
       watcher.by_instruction.size == code.instructions.size
         and @is_watched_by(watcher)
@@ -192,7 +190,6 @@ fn Machine.drain(edit self, edit profiler: Profiler?) {
 
   while not @network.is_idle() {
     decreases (@network.moves_left(), @network.banks_busy_in(@network.now + 1))
-    invariant profiler?.by_instruction.size == (old profiler)?.by_instruction.size
     invariant if profiler is some(watcher) { @is_watched_by(watcher) }
 
     answered = @move_network()
