@@ -19,6 +19,9 @@ END
 for size in 1 256; do
   "$PROGRAM" run hot --cores 256 --queue-size $size --split-room $size > report
   expect_twice '^words 0-7: +1024000 +0 '
+  "$PROGRAM" profile hot --cores 256 --queue-size $size --split-room $size > report
+  expect_twice '^total +4,096,512 +[0-9,]+ +100.00% '
+  expect_twice '^0 +1,024,000 '
 done
 
 # The cycle limit ends a run promptly, although the slowest bank has 256 requests left to answer.
@@ -28,6 +31,9 @@ expect_twice '^Stopped: some cores'
 expect_twice '^words 0-7: +256 +0 '
 grep -qE '^cycles +1,000,000,019 +256,000,000,019$' report
 grep -qE '^mean delay +1,000,000,017.00 +128,500,000,017.00$' report
+timeout 20 "$PROGRAM" profile hot --cores 256 --memory-cycles 1000000000 --max-cycles 10 \
+  > report 2> errors || [ $? = 1 ]
+grep -qE '^total +512 +65,536,000,004,864 +100.00% .* 128,500,000,017.00 +256,000,000,017$' report
 
 # Each core adds its number to every 16th word, so each word gets 16 additions.
 "$PROGRAM" assemble - -o sweep <<END
@@ -41,8 +47,15 @@ again:  faa r0, [r2], r1
 END
 "$PROGRAM" run sweep --cores 256 > report
 [ "$(grep -cE '^words [0-9-]+: +(1920 +1936 .* 2032|2048 +2064 .* 2160)$' report)" = 16384 ]
+"$PROGRAM" profile sweep --cores 256 --words 65536 > report
+[ "$(grep -cE '^[0-9]+ +16 ' report)" = 131072 ]
+"$PROGRAM" profile sweep --cores 256 --words 1 > report
+expect_twice '^others +1,048,560 '
 
 # 200,000 instructions, each with a label.
 awk 'BEGIN { for (i = 0; i < 200000; i++) print "line" i ": add r1, r1, 1"; print "halt r1" }' > long.asm
 "$PROGRAM" assemble long.asm | "$PROGRAM" run - --cores 256 > report
 expect_twice '^cores 248-255:( +200000){8}$'
+"$PROGRAM" profile long.asm --cores 256 > report
+expect_twice '^200000 +256 +256 .* line199999: add r1, r1, 1$'
+expect_twice '^total +51,200,256 +51,200,256 +100.00% '

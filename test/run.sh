@@ -58,6 +58,7 @@ done
 ln -s loop loop
 for bad in loop . missing/file source/file "$(printf '%0300d' 0)"; do
   expect_exit 2 "$PROGRAM" run $bad
+  expect_exit 2 "$PROGRAM" profile $bad
   expect_exit 2 by_name $bad twin
   expect_exit 3 by_name source $bad
   expect_exit 3 redirected source $bad
