@@ -16,35 +16,42 @@ pub data Mistake { line: Int, message: Text }
 data Problem { message: Text }
 
 type Names = Map<Text, Int>
-data Statement { line: Int, text: Str, with_label: Str }
+data Statement { line: Int, text: Str }
 
 pub fn assemble(source: Str) -> Program {
   var names = Names()
-  statements = read_statements(source, edit names)
+  statements = read_statements(source.lines(), edit names)
   parse_program(statements, names)
 }
 
 // Assembles the source, and keeps each instruction's line.
 pub fn assemble_listing(source: Str) -> Listing {
   var names = Names()
-  statements = read_statements(source, edit names)
+  lines = source.lines()
+  statements = read_statements(lines, edit names)
   Listing {
     code: parse_program(statements, names),
-    lines: statements.map(each => SourceLine { number: each.line, text: each.with_label }),
+    lines: statements.map(each => SourceLine {
+      number: each.line,
+      text: without_comment(lines[each.line - 1]),
+    }),
   }
 }
 
-fn read_statements(source: Str, edit names: Names) -> List<Statement> {
+fn without_comment(line: Str) -> Str { line.cut(';').0.trim() }
+
+fn read_statements(lines: [Str], edit names: Names) -> List<Statement> {
+  claim if succeeds {
+    every statement in result { 1 <= statement.line <= lines.size }
+  }
+
   var statements = List<Statement>()
-  for index, line in source.lines() {
-    with_label = line.cut(';').0.trim()
-    text = read_names(with_label, statements.size, edit names) catch e {
+  for index, line in lines {
+    text = read_names(without_comment(line), statements.size, edit names) catch e {
       fail Mistake { line: index + 1, message: e.message }
     }
 
-    if not text.is_empty() {
-      statements.push(Statement { line: index + 1, text, with_label })
-    }
+    if not text.is_empty() { statements.push(Statement { line: index + 1, text }) }
   }
 
   statements
