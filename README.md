@@ -2,8 +2,8 @@
 
 An emulator of up to 256 small cores, joined to memory through layers of switches. When two
 fetch-and-add requests for one address meet in a switch, they go on as one, and the switch splits
-the reply on its way back. combnet runs a byte program twice, with and without that merging, and
-reports the results, the queue lengths and the delays.
+the reply on its way back. combnet runs a program twice, with and without that merging, and reports
+the results, the queue lengths and the delays, or where the cycles went.
 
     stet build src/main.stet -o tmp/combnet
     tmp/combnet assemble examples/counter.asm -o tmp/counter.bin
@@ -29,13 +29,17 @@ spot. A file can be `-`, for standard input:
 
     tmp/combnet assemble examples/primes.asm | tmp/combnet run - --cores 256 --split-room 1
 
-| Option of `run` | Default | |
+`run` and `profile` also take assembly text as it is. Input that has a 0 byte is a byte program, and
+any other is assembled first.
+
+| Option of `run` and `profile` | Default | |
 |-|-|-|
 | `-n`, `--cores` | 16 | 1 to 256. The network is the next power of two in size, and at least 2 |
 | `--queue-size` | 4 | The messages that fit in each queue of a switch, 1 to 256 |
 | `--split-room` | 8 | The splits that each switch can remember at once, 0 to 256 |
 | `--memory-cycles` | 2 | How long a bank takes over each request, 1 to a billion |
 | `--max-cycles` | none | Stops a program that might never halt |
+| `--words` | 10 | How many words `profile` lists, 1 to 65,536 |
 
 It exits with 1 if the program is malformed, faults or reaches the cycle limit, with 2 for a bad
 option or a file that can't be read, and with 3 if its output can't be written.
@@ -46,6 +50,35 @@ and a line for each layer of switches, starting from the cores. `most splits` is
 switch remembered at once. For the queues in each direction, `mean queue` is the mean length over
 all of the layer's queues and all cycles, `busiest` is the highest mean of one queue, and `longest`
 is the greatest length that any had. A delay is the cycles from a request to its reply.
+
+## The profile
+`profile` makes the same two runs, and shows two tables for each. Without merging,
+`tmp/combnet profile examples/counter.asm --cores 256` gives:
+
+    line     runs      cycles    share  merged   missed  mean delay  longest delay  instruction
+    4         256         256    0.00%       -        -           -              -  set r1, 1
+    5         256         256    0.00%       -        -           -              -  set r2, 100
+    6      25,600  12,995,584   99.11%       0  153,857      507.64            570  again: faa r3, [counter], r1
+    7      25,600      25,600    0.20%       -        -           -              -  sub r2, r2, 1
+    8      25,600      25,600    0.20%       -        -           -              -  jne r2, r0, again
+    9         256         256    0.00%       -        -           -              -  halt r3
+    idle        -      65,280    0.50%       -        -           -              -
+    total  77,568  13,112,832  100.00%       0  153,857      507.64            570
+
+    word  requests      cycles   share  merged   missed  mean delay  longest delay
+    0       25,600  12,995,584  99.11%       0  153,857      507.64            570
+
+- `runs` is how often the cores ran an instruction. `cycles` has its delay for each run that made a
+  request, and 1 for each other. `share` is out of cores × the run's cycles.
+- `merged` counts the requests that joined another and stayed behind in a switch.
+- `missed` counts the times that an addition entered a queue that held another to the same word,
+  because the switch had no room for the split. That can happen once in each layer. If it's high in
+  the run with merging, try a larger `--split-room`.
+- `idle` has the cycles of cores that had halted or been stopped.
+- The words with the most cycles come first, and the lower word on a tie. Those past `--words` are
+  gathered in a row `others`.
+
+A byte program has no lines, so its rows show an instruction's number, from 0, and its name.
 
 ## The machine
 The network is a butterfly of two-by-two switches, with a queue on each output in each direction.
@@ -101,13 +134,19 @@ Proved, for every program, size and option:
   When a switch looks at an addition that can merge, it does merge. That a switch looks at each one
   as soon as it can is only tested.
 - **A queue** gives up its messages in the order that they came, and never holds more than its size.
+- **A profile counts every cycle of every core exactly once,** however the run ends. Each core's
+  cycles are counted in order, with no gap or overlap, and the instructions' cycles and the idle ones
+  add up to cores × the run's cycles. That each goes to the right row is only tested.
+- **A profile's figures by instruction and by word add up to the same** requests, total delay, merges
+  and misses. That they have the same longest delay, and that the printed tables show these figures,
+  is only tested.
 - **No program or assembly text can crash** the decoder, the assembler, a run or the making of its
-  report. There are two exceptions: running out of memory, and a total that outgrows 64 bits, which
-  would take years of running. The libraries that read the options and the files, and that run the
-  two machines side by side, are outside this proof.
+  report or profile. There are two exceptions: running out of memory, and a total that outgrows 64
+  bits, which would take years of running. The libraries that read the options and the files, and
+  that run the two machines side by side, are outside this proof.
 
-The compiler also checks that a run allocates nothing between its first cycle and its last, and that
-neither a run nor its report can use the clock, chance or anything else outside.
+The compiler also checks that a run allocates nothing between its first cycle and its last, even with
+a profile, and that neither a run nor its report can use the clock, chance or anything else outside.
 
 Only tested:
 - No core is starved. In four kinds of jam, on up to 256 cores, no request waits longer than fair
@@ -115,11 +154,14 @@ Only tested:
 - The cycles, delays and queue lengths are the machine's real ones. Every reply, its cycle and the
   traffic figures agree with a plain second version of the network, and whole runs of generated
   programs agree with the same cores on that network.
+- Profiling never changes a run, and a profile's totals are those in the run's summary. On generated
+  programs that halt, fault and reach the cycle limit, every row's figures agree with a plain count
+  of what each core is doing in each cycle.
 - What each instruction computes, the bytes that the assembler gives, that each option reaches the
-  machine, and the report's text.
+  machine, and the text of the report and the profile.
 
 Apart from the proof, a search finds the one-at-a-time order in tests that mix loads, stores and
 additions on up to 256 cores.
 
 With 256 cores, a run takes about a second for every 150 million instructions, or for every 2 million
-requests to one jammed word.
+requests to one jammed word. A profile takes up to twice as long.
