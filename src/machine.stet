@@ -1,6 +1,5 @@
 // The whole machine. In each cycle the network moves, and then each core that isn't waiting for a
 // reply runs one instruction.
-import hint
 import ./line_set { LineSet }
 import ./network { Cycles, Design, Network, Traffic }
 import ./processor { Fault, Processor }
@@ -165,7 +164,6 @@ fn Machine.run(edit self, code: Program, max_cycles: Cycles?, edit profiler: Pro
 
     answered = @move_network()
     if edit profiler is some(watcher) {
-      hint.cold_path()  // This keeps a run with no profile as fast as it can be.
       @count_replies(answered, edit watcher)
       @count_runs(edit watcher)
     }

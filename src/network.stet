@@ -8,7 +8,6 @@
 // can take a place that was freed in the same cycle.
 part proofs/network
 
-import hint
 import ./line_set { LineSet }
 import ./queues { Capacity, Lengths, Row, Time }
 import ./requests { Asked, Memory, Phase, Request, Requests, Room }
@@ -540,11 +539,7 @@ inline fn Network.forward_request(
     return false
   }
 
-  if @counts_misses {
-    hint.cold_path()  // Only a profile comes this way.
-    if @is_miss(layer, exit, core) { totals.add(edit @misses[core], 1) }
-  }
-
+  if @counts_misses and @is_miss(layer, exit, core) { totals.add(edit @misses[core], 1) }
   @to_memory[layer + 1].push(exit, core, @now)
   dequeue_request(edit @to_memory, edit @stalled, layer, line, @now)
   @has_moved = true
