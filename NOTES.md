@@ -16,6 +16,8 @@ None.
    for what that core was really doing, however the run ends.
 8. Profiling never changes a run. A profile's two tables agree with each other, and with the summary
    that `run` gives for the same program and options.
+9. A pause only passes time. It changes no register and no word, and after `pause x` in cycle c, the
+   core runs its next instruction in cycle c + 1 + x, unless the run has been stopped.
 
 ## Other rules
 - A core has at most one request in flight. That makes memory sequentially consistent, and bounds
@@ -38,6 +40,10 @@ None.
 - After a fault or the cycle limit, the requests in flight are still answered, and those cycles
   count, so the report can show more cycles than the limit. That takes the emulator no longer for
   slow banks. The report is printed, with no speedup.
+- A fault or the cycle limit cuts a pause short, and the run doesn't wait for it. In a profile, its
+  row has its cycles up to the one in which the cores stopped, and any later ones are `idle`.
+- A pause's x wraps to 32 bits, as any x does, before it's checked. One that's out of range still
+  assembles, since it's only a fault if it runs.
 - For `run` and `profile`, input that has a 0 byte is a byte program. Any other is assembly text,
   even if it's empty, and a mistake in it is reported as `assemble` reports it.
 - A fault names its line of assembly, from 1, or its instruction in a byte program, from 0.
