@@ -1,7 +1,8 @@
-// The whole machine. In each cycle the network moves, and then each core that isn't waiting for a
-// reply runs one instruction.
+// The whole machine. In each cycle the network moves, and then each core that isn't pausing or
+// waiting for a reply runs one instruction.
 import ./line_set { LineSet }
 import ./network { Cycles, Design, Network, Traffic }
+import ./pauses { Pauses }
 import ./processor { Fault, Processor }
 import ./profile { Profile, Profiler, tables_agree }
 import ./program { Program }
@@ -28,6 +29,7 @@ type Machine {
   processors: [Processor; max_lines] = [Processor(); max_lines],
   results: [i32?; max_lines] = [none; max_lines],
   running: LineSet,
+  pauses: Pauses = Pauses(),
   instructions: Int = 0,
   first_fault: CoreFault? = none,
 }
@@ -37,9 +39,12 @@ type Machine {
       core < @network.design.cores and not @network.is_waiting(core)
     }
   }
-  // No core is forgotten. Until there's a fault, each one runs, waits or has halted.
+  // No core is forgotten. Until there's a fault, each one runs, waits, pauses or has halted.
   claim @first_fault is not none or every core in 0..@network.design.cores {
-    @running.has(u8(core)) or @network.is_waiting(u8(core)) or @results[core] is not none
+    @running.has(u8(core))
+      or @network.is_waiting(u8(core))
+      or @pauses.cores.has(u8(core))
+      or @results[core] is not none
   }
 
 spec fn Machine.is_inside(self, code: Program) -> Bool {
@@ -163,6 +168,7 @@ fn Machine.run(edit self, code: Program, max_cycles: Cycles?, edit profiler: Pro
     }
 
     answered = @move_network()
+    @wake_cores()
     if edit profiler is some(watcher) {
       @count_replies(answered, edit watcher)
       @count_runs(edit watcher)
@@ -199,7 +205,7 @@ fn Machine.drain(edit self, edit profiler: Profiler?) {
 // A fault stops every core, since the others might wait forever for the one that failed.
 fn Machine.ending(self, max_cycles: Cycles?) -> Ending? {
   if @first_fault is some(fault) { return :faulted(fault) }
-  if @running.is_empty() and @network.is_idle() { return :all_halted }
+  if @running.is_empty() and @pauses.cores.is_empty() and @network.is_idle() { return :all_halted }
   if @network.now == max_cycles { :out_of_cycles } else { none }
 }
 
@@ -250,6 +256,10 @@ fn Machine.move_network(edit self) -> LineSet {
   answered
 }
 
+fn Machine.wake_cores(edit self) {
+  for core in @pauses.end(@network.now).members() { @running.add(core) }
+}
+
 // No core has begun to run, and one that has begun to wait sent its request in this cycle.
 spec fn Machine.has_stepped(self, earlier: Machine) -> Bool {
   every core: Core {
@@ -287,6 +297,7 @@ fn Machine.step_cores(edit self, code: Program) {
     match @processors[core].step(code, core, @network.design.cores) {
       :ran => continue
       :sent(request) => @network.send(core, request)
+      :paused(length) => @pauses.begin(core, @network.now, length)
       :halted(result) => @results[core] = result
       :faulted(fault) => if @first_fault is none {
         @first_fault = CoreFault { core, position: @processors[core].position, fault }

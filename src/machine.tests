@@ -56,6 +56,24 @@ test "a fault stops cores that would never halt, and the lowest core's is report
   expect done.traffic.delays.count == 2
 }
 
+fn pause_for(cycles: i32) -> Program {
+  Program([Instruction { op: :pause, n: cycles }, Instruction { op: :halt, n: 7 }])
+}
+
+test "a pause is one instruction, and the next comes after its cycles" {
+  (length, cycles) = each((i32(0), 2), (1, 3), (5, 7), (65_535, 65_537))
+  cores = each(1, 256)
+  done = run(pause_for(length), design_for(cores, 8), none)
+  expect done.ending == :all_halted and done.cycles == cycles and done.instructions == 2 * cores
+  expect done.results.all(result => result == 7) and done.traffic.delays.count == 0
+}
+
+test "the cycle limit stops a core that's pausing" {
+  limit = each(1..=6)
+  done = run(pause_for(5), design_for(1, 8), limit)
+  expect done.ending == :out_of_cycles and done.cycles == limit and done.results == [none]
+}
+
 type SomeCores = Int where 1 <= it <= 20
 
 test "any program runs without a crash, and each request is served or merged" (
@@ -78,6 +96,7 @@ fn plain_run(code: Program, design: Design, max_cycles: Int) -> ProfiledRun {
   var network = PlainNetwork(design), processors = List.filled(design.cores, Processor())
   var results = List<i32?>(), faults = List<CoreFault>()
   var waiting = Map<Int, Size>()  // the instruction that each core is waiting at
+  var pause_left = List.filled(design.cores, 0)
   var by_instruction = List.filled(code.instructions.size, Cost {}), idle_cycles = 0
   var by_word = List.filled(memory_words, Tally {})
   var cycles = 0, instructions = 0, has_stopped = false
@@ -103,6 +122,11 @@ fn plain_run(code: Program, design: Design, max_cycles: Int) -> ProfiledRun {
         continue
       }
 
+      if pause_left[core] > 0 {
+        pause_left[core] -= 1
+        continue
+      }
+
       position = copy processors[core].position
       by_instruction[position].runs += 1
       by_instruction[position].cycles += 1
@@ -113,6 +137,7 @@ fn plain_run(code: Program, design: Design, max_cycles: Int) -> ProfiledRun {
           network.send(core, request)
           waiting[core] = position
         }
+        :paused(length) => pause_left[core] = length
         :halted(result) => results[core] = result
         :faulted(fault) =>
           faults.push(CoreFault { core: u8(core), position: processors[core].position, fault })

@@ -103,6 +103,7 @@ test "a fault names its core and its instruction" with scenarios {
   (instruction, what) = each(
     (Instruction { op: :divide }, "divided by 0"),
     (Instruction { op: :load, n: -1 }, "used address -1, outside 0 to 65535"),
+    (Instruction { op: :pause, n: -1 }, "asked for a pause of -1, outside 0 to 65535"),
   )
 
   with_program([Instruction { op: :set }, instruction, Instruction { op: :halt }], () => {

@@ -3,10 +3,14 @@ import ./program { Instruction, Program, Register, register_count }
 import ./requests { Kind, Request }
 import ./wiring { Core, CoreCount }
 
-pub type Fault = divided_by_zero | bad_address(i32)
+pub const longest_pause = 65_535
 
-// After `sent`, a core has to wait for `receive`. After a halt or a fault, it has stopped for good.
-pub type Outcome = ran | sent(Request) | halted(i32) | faulted(Fault)
+pub type PauseLength = Int where 0 <= it <= longest_pause
+pub type Fault = divided_by_zero | bad_address(i32) | bad_pause(i32)
+
+// After `sent`, a core has to wait for `receive`, and after `paused`, for that many more cycles.
+// After a halt or a fault, it has stopped for good.
+pub type Outcome = ran | sent(Request) | paused(PauseLength) | halted(i32) | faulted(Fault)
 
 pub type Processor {
   registers: [i32; register_count] = [0; register_count],
@@ -70,6 +74,7 @@ pub inline fn Processor.step(edit self, code: Program, core: Core, cores: CoreCo
     :load => return @access(:load, value, 0, d)
     :store => return @access(:store, value, left, 0)
     :fetch_and_add => return @access(:add, value, left, d)
+    :pause => return @pause(value)
   }
 
   @position += 1
@@ -79,6 +84,12 @@ pub inline fn Processor.step(edit self, code: Program, core: Core, cores: CoreCo
 inline fn Processor.jump(edit self, target: i32) -> Outcome {
   @position = target
   :ran
+}
+
+inline fn Processor.pause(edit self, cycles: i32) -> Outcome {
+  length = PauseLength.of(cycles) else return :faulted(:bad_pause(cycles))
+  @position += 1
+  :paused(length)
 }
 
 inline fn Processor.access(

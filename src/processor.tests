@@ -67,12 +67,21 @@ test "a memory instruction sends a request, and only a store ignores the reply" 
   expect processor.registers[3] == r3 and processor.position == 1
 }
 
+test "a pause lasts for a register plus a number, and only moves the core on" {
+  (r2, n, length) = each((i32(0), i32(0), 0), (-3, 8, 5), (65_534, 1, 65_535), (lowest, lowest, 0))
+  (outcome, processor) = after(Instruction { op: :pause, b: 2, n }, 7, r2)
+  expect outcome == :paused(length)
+  expect processor == Processor { ..after(Instruction { op: :halt }, 7, r2).1, position: 1 }
+}
+
 test "a fault stops the core at its instruction" {
   (instruction, fault) = each(
     (Instruction { op: :divide }, Fault.divided_by_zero),
     (Instruction { op: :remainder }, Fault.divided_by_zero),
     (Instruction { op: :load, n: -1 }, Fault.bad_address(-1)),
     (Instruction { op: :store, n: 65_536 }, Fault.bad_address(65_536)),
+    (Instruction { op: :pause, n: -1 }, Fault.bad_pause(-1)),
+    (Instruction { op: :pause, n: 65_536 }, Fault.bad_pause(65_536)),
   )
 
   (outcome, processor) = after(instruction, 0, 0)

@@ -40,6 +40,7 @@ pub table Op       | mnemonic: Str | operands: [Operand] {
   load             | "load"        | [:d, :address]
   store            | "store"       | [:address, :a]
   fetch_and_add    | "faa"         | [:d, :address, :a]
+  pause            | "pause"       | [:value]
 }
 
 pub data Instruction { op: Op, d: Register = 0, a: Register = 0, b: Register = 0, n: i32 = 0 }

@@ -13,12 +13,13 @@ test "the format, worked by hand" {
 test "the opcodes keep their numbers" {
   expect Op.all.map(op => op.mnemonic).join(" ")
     == "halt set core cores add sub mul div rem and or xor shl shr jump jeq jne jlt jge load store faa"
+      + " pause"
 }
 
 test "each flaw is refused, with its position" {
   expect decode([]) fails Invalid { at: 0, flaw: :empty }
   expect decode(halt + [0]) fails Invalid { at: 1, flaw: :truncated }
-  expect decode(halt + [22, 0, 0, 0, 0, 0, 0, 0]) fails Invalid { at: 1, flaw: :unknown_opcode }
+  expect decode(halt + [23, 0, 0, 0, 0, 0, 0, 0]) fails Invalid { at: 1, flaw: :unknown_opcode }
   expect decode(halt + [4, 16, 0, 0, 0, 0, 0, 0]) fails Invalid { at: 1, flaw: :unknown_register }
   expect decode(halt + [4, 0, 0, 16, 0, 0, 0, 0]) fails Invalid { at: 1, flaw: :unknown_register }
   expect decode(halt + [4, 0, 16, 0, 0, 0, 0, 0]) fails Invalid { at: 1, flaw: :unknown_register }
@@ -26,6 +27,9 @@ test "each flaw is refused, with its position" {
   expect decode(halt + [14, 0, 0, 0, 2, 0, 0, 0]) fails Invalid { at: 1, flaw: :bad_target }
   expect decode(halt + [14, 0, 0, 0, 0, 0, 0, 128]) fails Invalid { at: 1, flaw: :bad_target }
   expect decode(halt + [15, 0, 0, 0, 0, 0, 0, 0]) fails Invalid { at: 1, flaw: :open_end }
+  expect decode(halt + [22, 0, 0, 0, 0, 0, 0, 0]) fails Invalid { at: 1, flaw: :open_end }
+  expect decode([22, 1, 0, 0, 0, 0, 0, 0] + halt) fails Invalid { at: 0, flaw: :unused_field }
+  expect decode([22, 0, 1, 0, 0, 0, 0, 0] + halt) fails Invalid { at: 0, flaw: :unused_field }
 }
 
 test "decoding undoes encoding" (drawn: List<Instruction>) {

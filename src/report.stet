@@ -4,6 +4,7 @@ import unicode { Align }
 import ./listing { Listing }
 import ./machine { Ending, Run }
 import ./network { Cycles, Delays, Design }
+import ./processor { longest_pause }
 import ./program { Program }
 import ./queues { Lengths }
 import ./requests { memory_words }
@@ -40,6 +41,7 @@ fn problem(ending: Ending, listing: Listing) -> Text? {
       what = match at.fault {
         :divided_by_zero => "divided by 0"
         :bad_address(address) => "used address {address}, outside 0 to {memory_words - 1}"
+        :bad_pause(cycles) => "asked for a pause of {cycles}, outside 0 to {longest_pause}"
       }
 
       "core {at.core} at {listing.place(at.position)} {what}"
