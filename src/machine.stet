@@ -6,6 +6,7 @@ import ./pauses { Pauses }
 import ./processor { Fault, Processor }
 import ./profile { Profile, Profiler, tables_agree }
 import ./program { Program }
+import ./queues { Time }
 import ./requests { Memory }
 import ./totals
 import ./wiring { Core, max_lines }
@@ -168,14 +169,17 @@ fn Machine.run(edit self, code: Program, max_cycles: Cycles?, edit profiler: Pro
     }
 
     answered = @move_network()
-    @wake_cores()
+    woken = @wake_cores()
     if edit profiler is some(watcher) {
       @count_replies(answered, edit watcher)
+      count_pauses(woken, @network.now - 1, edit watcher)
       @count_runs(edit watcher)
     }
 
     @step_cores(code)
     if @ending(max_cycles) is some(ending) {
+      // A pause that's cut short is counted up to here. After that, its core is idle.
+      if edit profiler is some(watcher) { count_pauses(@pauses.cores, @network.now, edit watcher) }
       @drain(edit profiler)
       return ending
     }
@@ -256,8 +260,11 @@ fn Machine.move_network(edit self) -> LineSet {
   answered
 }
 
-fn Machine.wake_cores(edit self) {
-  for core in @pauses.end(@network.now).members() { @running.add(core) }
+// Returns the cores whose pause has ended.
+fn Machine.wake_cores(edit self) -> LineSet {
+  woken = @pauses.end(@network.now)
+  for core in woken.members() { @running.add(core) }
+  woken
 }
 
 // No core has begun to run, and one that has begun to wait sent its request in this cycle.
@@ -332,6 +339,10 @@ fn Machine.count_replies(self, answered: LineSet, edit profiler: Profiler) {
 
     profiler.count_reply(core, @network.trip(core), @network.now)
   }
+}
+
+fn count_pauses(cores: LineSet, last: Time, edit profiler: Profiler) {
+  for core in cores.members() { profiler.count_pause(core, last) }
 }
 
 // Counts the instructions that the cores are about to run.

@@ -124,6 +124,7 @@ fn plain_run(code: Program, design: Design, max_cycles: Int) -> ProfiledRun {
 
       if pause_left[core] > 0 {
         pause_left[core] -= 1
+        by_instruction[processors[core].position - 1].cycles += 1
         continue
       }
 
@@ -277,6 +278,67 @@ test "so does a run on hundreds of cores" {
   (cores, queue_size, split_room) = each((256, 2, 1), (130, 256, 0))
   design = Design { cores, queue_size, split_room, memory_cycles: 2 }
   _ = check_run(busy_program(u32(each(0..3))), design, 60)
+}
+
+// Turns about a third of a busy program's instructions into pauses. Their lengths come from the
+// core's number or from a reply, so they overlap in many ways, and a few are out of range.
+fn pausing_program(seed: u32) -> Program {
+  var rng = random.new(~seed), instructions = copy busy_program(seed).instructions
+  for at in 1..instructions.size - 1 {
+    if rng.below(3) == 0 {
+      n = [i32(-1), 0, 0, 1, 2, 7, 30][rng.below(7)]
+      instructions[at] = Instruction { op: :pause, b: u8(rng.below(3)), n }
+    }
+  }
+
+  Program(instructions)
+}
+
+test "so does a run with pauses, even if it's stopped during them" (
+  cores: SomeCores,
+  room: Small,
+  memory_cycles: Small,
+  max_cycles: SomeCycles,
+  seed: u32,
+) {
+  design = Design { cores, queue_size: 2, split_room: room - 1, memory_cycles }
+  for limit in [Int(max_cycles), 150] { _ = check_run(pausing_program(seed), design, limit) }
+}
+
+test "so do runs with pauses that halt, fault and reach the cycle limit" {
+  design = Design { cores: 11, queue_size: 2, split_room: 2, memory_cycles: 2 }
+  endings = List.filled_by(40, seed => check_run(pausing_program(u32(seed)), design, 150))
+  expect endings.has(:all_halted) and endings.has(:out_of_cycles)
+  expect endings.any(ending => ending is :faulted(CoreFault { fault: :bad_pause(_), .. }))
+}
+
+test "so does a run in which hundreds of cores wake at different times" {
+  code = Program([
+    Instruction { op: :core, d: 1 },
+    Instruction { op: :remainder, d: 2, a: 1, n: 37 },
+    Instruction { op: :pause, b: 2 },
+    Instruction { op: :fetch_and_add, d: 2, a: 1 },
+    Instruction { op: :jump, n: 1 },
+  ])
+
+  expect check_run(code, design_for(256, 8), 30) == :out_of_cycles
+}
+
+// Core 1 begins its pause in cycle 3, as core 0 sends a load that's answered in cycle 8.
+test "a pause that's cut short has its cycles up to the stop, and the rest are idle" {
+  code = Program([
+    Instruction { op: :core, d: 1 },
+    Instruction { op: :jump_if_equal, a: 1, n: 3 },
+    Instruction { op: :pause, n: 100 },
+    Instruction { op: :load },
+    Instruction { op: :divide },
+    Instruction { op: :halt },
+  ])
+
+  (limit, cycles, pausing, idle) = each((3, 8, 1, 6), (5, 8, 3, 4), (1000, 8, 6, 0))
+  profiled = profile(code, design_for(2, 8), limit)
+  expect profiled.run.cycles == cycles and profiled.profile.idle_cycles == idle
+  expect profiled.profile.by_instruction[2] == Cost { runs: 1, cycles: pausing }
 }
 
 // The plain machine would take too long over these.

@@ -32,7 +32,8 @@ pub fn Tally.add(edit self, other: Tally) {
   @longest_delay = max(@longest_delay, other.longest_delay)
 }
 
-// The figures for an instruction. `cycles` has 1 for each run that made no request, too.
+// The figures for an instruction. `cycles` has 1 for each run that made no request, too, and the
+// time spent pausing.
 pub data Cost { runs: Int = 0, cycles: Int = 0, tally: Tally = Tally {} }
 
 pub fn Cost.add(edit self, other: Cost) {
@@ -128,6 +129,19 @@ pub fn Profiler.count_reply(edit self, core: Core, trip: Trip, now: Time) {
   totals.add(edit @by_instruction[position].cycles, trip.delay - 1)
   @by_instruction[position].tally.add(Tally.of(trip))
   @by_word[trip.address].add(Tally.of(trip))
+}
+
+// Counts the cycles that a core spent pausing, after the one in which it ran its pause and up to
+// `last`.
+pub fn Profiler.count_pause(edit self, core: Core, last: Time) {
+  require core < @cores.size
+  proved require @cores[core].counted <= last  // No cycle is counted again.
+  claim @cores == (old @cores).with_item_at(core, Progress { ..(old @cores)[core], counted: last })
+  claim @by_instruction.size == old @by_instruction.size
+
+  Progress { position, counted } = copy @cores[core]
+  @cores[core].counted = last
+  totals.add(edit @by_instruction[position].cycles, last - counted)
 }
 
 // A core that has halted or been stopped never runs again, so the rest of its cycles are idle.
