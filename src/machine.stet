@@ -169,10 +169,13 @@ fn Machine.run(edit self, code: Program, max_cycles: Cycles?, edit profiler: Pro
     }
 
     answered = @move_network()
-    woken = @wake_cores()
+    if @pauses.is_due(@network.now) {
+      woken = @wake_cores()
+      if edit profiler is some(watcher) { count_pauses(woken, @network.now - 1, edit watcher) }
+    }
+
     if edit profiler is some(watcher) {
       @count_replies(answered, edit watcher)
-      count_pauses(woken, @network.now - 1, edit watcher)
       @count_runs(edit watcher)
     }
 

@@ -22,11 +22,11 @@ pub fn Pauses.begin(edit self, core: Core, now: Time, length: PauseLength) {
   @next_wake = min(@next_wake, @wakes_at[core])
 }
 
+pub inline fn Pauses.is_due(self, now: Time) -> Bool { now >= @next_wake }
+
 // Ends the pauses that are over by this cycle, and returns their cores.
 pub fn Pauses.end(edit self, now: Time) -> LineSet {
   var woken = LineSet()
-  if now < @next_wake { return woken }
-
   @next_wake = no_time
   for core in @cores.members() {
     if @wakes_at[core] <= now {
