@@ -611,3 +611,309 @@ test "the whole profile of no requests, and cores that halt early" with scenario
 
   check_profile(source, "-n 3", expected)
 }
+
+test "the whole profile of two pauses" with scenarios {
+  source = """
+    pause 5
+    pause 0
+    halt 7
+
+    """
+
+  expected = """
+    1 core, 1 layer, queues of 4, room for 8 splits, 2 cycles at a bank
+
+    == With merging ==
+    line   runs  cycles    share  merged  missed  mean delay  longest delay  instruction
+    1         1       6   75.00%       -       -           -              -  pause 5
+    2         1       1   12.50%       -       -           -              -  pause 0
+    3         1       1   12.50%       -       -           -              -  halt 7
+    idle      -       0    0.00%       -       -           -              -
+    total     3       8  100.00%       -       -           -              -
+
+    no requests
+
+    == Without merging ==
+    line   runs  cycles    share  merged  missed  mean delay  longest delay  instruction
+    1         1       6   75.00%       -       -           -              -  pause 5
+    2         1       1   12.50%       -       -           -              -  pause 0
+    3         1       1   12.50%       -       -           -              -  halt 7
+    idle      -       0    0.00%       -       -           -              -
+    total     3       8  100.00%       -       -           -              -
+
+    no requests
+
+    """
+
+  check_profile(source, "-n 1", expected)
+}
+
+test "the whole report of cores that pause so that nothing meets" with scenarios {
+  source = """
+    ; Each core waits 4 cycles longer than the one before, so nothing meets.
+    core r1
+    mul r2, r1, 4
+    pause r2+1
+    faa r3, [0], r1
+    halt r2
+
+    """
+
+  expected = """
+    4 cores, 2 layers, queues of 4, room for 8 splits, 2 cycles at a bank
+
+    == With merging ==
+    cores 0-3:  0  4  8  12
+
+    words 0-7:  6  0  0  0  0  0  0  0
+
+                     most  to memory:                     to cores:
+    layer  merges  splits  mean queue  busiest  longest  mean queue  busiest  longest
+    0           0       0        0.04     0.08        1        0.04     0.04        1
+    1           0       0        0.04     0.17        1        0.04     0.08        1
+
+    == Without merging ==
+    cores 0-3:  0  4  8  12
+
+    words 0-7:  6  0  0  0  0  0  0  0
+
+                     most  to memory:                     to cores:
+    layer  merges  splits  mean queue  busiest  longest  mean queue  busiest  longest
+    0           0       0        0.04     0.08        1        0.04     0.04        1
+    1           0       0        0.04     0.17        1        0.04     0.08        1
+
+    == Summary ==
+                        merging  no merging
+    cycles                   24          24
+    instructions             20          20
+    requests                  4           4
+      merged                  0           0
+      served by memory        4           4
+    shortest delay            7           7
+    mean delay             7.00        7.00
+    longest delay             7           7
+
+    Speedup from merging: 1.00
+
+    """
+
+  scenarios.run(main, autostart: false, () => {
+    write_file("p.asm", source)
+    expect run_command("run p.asm -n 4") == CommandResult { stdout: expected }
+  })
+}
+
+test "the whole profile of a ticket lock that backs off" with scenarios {
+  source = """
+    ; A ticket lock. Each core backs off by how far it is from its turn.
+            set r1, 1
+            faa r2, [0], r1
+    look:   load r3, [1]
+            sub r4, r2, r3
+            jeq r4, r0, mine
+            mul r4, r4, 10
+            pause r4
+            jump look
+    mine:   faa r0, [1], r1
+            halt 0
+
+    """
+
+  expected = """
+    6 cores, 3 layers, queues of 2, room for 8 splits, 2 cycles at a bank
+
+    == With merging ==
+    line   runs  cycles    share  merged  missed  mean delay  longest delay  instruction
+    2         6       6    0.65%       -       -           -              -  set r1, 1
+    3         6      54    5.81%       5       0        9.00              9  faa r2, [0], r1
+    4        16     174   18.71%       0       0       10.88             19  look: load r3, [1]
+    5        16      16    1.72%       -       -           -              -  sub r4, r2, r3
+    6        16      16    1.72%       -       -           -              -  jeq r4, r0, mine
+    7        10      10    1.08%       -       -           -              -  mul r4, r4, 10
+    8        10     220   23.66%       -       -           -              -  pause r4
+    9        10      10    1.08%       -       -           -              -  jump look
+    10        6      54    5.81%       0       0        9.00              9  mine: faa r0, [1], r1
+    11        6       6    0.65%       -       -           -              -  halt 0
+    idle      -     364   39.14%       -       -           -              -
+    total   102     930  100.00%       5       0       10.07             19
+
+    word  requests  cycles   share  merged  missed  mean delay  longest delay
+    1           22     228  24.52%       0       0       10.36             19
+    0            6      54   5.81%       5       0        9.00              9
+
+    == Without merging ==
+    line   runs  cycles    share  merged  missed  mean delay  longest delay  instruction
+    2         6       6    0.61%       -       -           -              -  set r1, 1
+    3         6      84    8.59%       0      11       14.00             19  faa r2, [0], r1
+    4        16     147   15.03%       0       0        9.19             11  look: load r3, [1]
+    5        16      16    1.64%       -       -           -              -  sub r4, r2, r3
+    6        16      16    1.64%       -       -           -              -  jeq r4, r0, mine
+    7        10      10    1.02%       -       -           -              -  mul r4, r4, 10
+    8        10     220   22.49%       -       -           -              -  pause r4
+    9        10      10    1.02%       -       -           -              -  jump look
+    10        6      58    5.93%       0       0        9.67             11  mine: faa r0, [1], r1
+    11        6       6    0.61%       -       -           -              -  halt 0
+    idle      -     405   41.41%       -       -           -              -
+    total   102     978  100.00%       0      11       10.32             19
+
+    word  requests  cycles   share  merged  missed  mean delay  longest delay
+    1           22     205  20.96%       0       0        9.32             11
+    0            6      84   8.59%       0      11       14.00             19
+
+    """
+
+  check_profile(source, "-n 6 --queue-size 2", expected)
+}
+
+test "the whole profile of the longest pause, in a byte program" with scenarios {
+  source: List<u8> = [
+    2, 1, 0, 0, 0, 0, 0, 0,
+    12, 2, 1, 0, 16, 0, 0, 0,
+    5, 2, 2, 1, 0, 0, 0, 0,
+    22, 0, 0, 2, 0, 0, 0, 0,
+    0, 0, 0, 2, 0, 0, 0, 0,
+  ]
+
+  expected = """
+    2 cores, 1 layer, queues of 4, room for 8 splits, 2 cycles at a bank
+
+    == With merging ==
+    number  runs   cycles    share  merged  missed  mean delay  longest delay  instruction
+    0          2        2    0.00%       -       -           -              -  core
+    1          2        2    0.00%       -       -           -              -  shl
+    2          2        2    0.00%       -       -           -              -  sub
+    3          2   65,537   50.00%       -       -           -              -  pause
+    4          2        2    0.00%       -       -           -              -  halt
+    idle       -   65,535   50.00%       -       -           -              -
+    total     10  131,080  100.00%       -       -           -              -
+
+    no requests
+
+    == Without merging ==
+    number  runs   cycles    share  merged  missed  mean delay  longest delay  instruction
+    0          2        2    0.00%       -       -           -              -  core
+    1          2        2    0.00%       -       -           -              -  shl
+    2          2        2    0.00%       -       -           -              -  sub
+    3          2   65,537   50.00%       -       -           -              -  pause
+    4          2        2    0.00%       -       -           -              -  halt
+    idle       -   65,535   50.00%       -       -           -              -
+    total     10  131,080  100.00%       -       -           -              -
+
+    no requests
+
+    """
+
+  check_profile(source, "-n 2", expected)
+}
+
+test "the whole profile of a pause that's too short" with scenarios {
+  source = """
+    core r1
+    pause r1-1
+    halt 0
+
+    """
+
+  expected = """
+    1 core, 1 layer, queues of 4, room for 8 splits, 2 cycles at a bank
+
+    == With merging ==
+    Stopped: core 0 at line 2 asked for a pause of -1, outside 0 to 65535
+    line   runs  cycles    share  merged  missed  mean delay  longest delay  instruction
+    1         1       1   50.00%       -       -           -              -  core r1
+    2         1       1   50.00%       -       -           -              -  pause r1-1
+    3         0       0    0.00%       -       -           -              -  halt 0
+    idle      -       0    0.00%       -       -           -              -
+    total     2       2  100.00%       -       -           -              -
+
+    no requests
+
+    == Without merging ==
+    Stopped: core 0 at line 2 asked for a pause of -1, outside 0 to 65535
+    line   runs  cycles    share  merged  missed  mean delay  longest delay  instruction
+    1         1       1   50.00%       -       -           -              -  core r1
+    2         1       1   50.00%       -       -           -              -  pause r1-1
+    3         0       0    0.00%       -       -           -              -  halt 0
+    idle      -       0    0.00%       -       -           -              -
+    total     2       2  100.00%       -       -           -              -
+
+    no requests
+
+    """
+
+  check_profile(
+    source,
+    "-n 1",
+    expected,
+    stop: "core 0 at line 2 asked for a pause of -1, outside 0 to 65535",
+  )
+}
+
+test "the whole profile of a pause that's too long, and a label called pause" with scenarios {
+  source = """
+    pause: pause 2
+    faa r1, [4], r0
+    pause 65536
+    jump pause
+
+    """
+
+  expected = """
+    1 core, 1 layer, queues of 4, room for 8 splits, 2 cycles at a bank
+
+    == With merging ==
+    Stopped: core 0 at line 3 asked for a pause of 65536, outside 0 to 65535
+    line   runs  cycles    share  merged  missed  mean delay  longest delay  instruction
+    1         1       3   33.33%       -       -           -              -  pause: pause 2
+    2         1       5   55.56%       0       0        5.00              5  faa r1, [4], r0
+    3         1       1   11.11%       -       -           -              -  pause 65536
+    4         0       0    0.00%       -       -           -              -  jump pause
+    idle      -       0    0.00%       -       -           -              -
+    total     3       9  100.00%       0       0        5.00              5
+
+    word  requests  cycles   share  merged  missed  mean delay  longest delay
+    4            1       5  55.56%       0       0        5.00              5
+
+    == Without merging ==
+    Stopped: core 0 at line 3 asked for a pause of 65536, outside 0 to 65535
+    line   runs  cycles    share  merged  missed  mean delay  longest delay  instruction
+    1         1       3   33.33%       -       -           -              -  pause: pause 2
+    2         1       5   55.56%       0       0        5.00              5  faa r1, [4], r0
+    3         1       1   11.11%       -       -           -              -  pause 65536
+    4         0       0    0.00%       -       -           -              -  jump pause
+    idle      -       0    0.00%       -       -           -              -
+    total     3       9  100.00%       0       0        5.00              5
+
+    word  requests  cycles   share  merged  missed  mean delay  longest delay
+    4            1       5  55.56%       0       0        5.00              5
+
+    """
+
+  check_profile(
+    source,
+    "-n 1",
+    expected,
+    stop: "core 0 at line 3 asked for a pause of 65536, outside 0 to 65535",
+  )
+}
+
+test "a pause is assembled as opcode 22, and a constant can be called pause" with scenarios {
+  scenarios.run(main, autostart: false, () => {
+    result = run_command("assemble -", input: "pause = 3\npause r2+pause\npause 0\nhalt 0\n")
+    expect result.exit_code == 0
+      and result.stdout.bytes == [
+        22, 0, 0, 2, 3, 0, 0, 0,
+        22, 0, 0, 0, 0, 0, 0, 0,
+        0, 0, 0, 0, 0, 0, 0, 0,
+      ]
+  })
+}
+
+test "a program can't end with a pause" with scenarios {
+  scenarios.run(main, autostart: false, () => {
+    expect run_command("run -", input: "set r1, 1\npause r1\n") == CommandResult {
+      exit_code: 1,
+      stderr: "combnet: line 2: the last instruction has to be a halt or a jump\n",
+    }
+  })
+}
