@@ -24,8 +24,8 @@ In that program, every core takes 100 numbers from one counter. The report ends 
 
     Speedup from merging: 24.36
 
-examples/ also has a barrier, a prime counter that shares out its work, and a program with no hot
-spot. A file can be `-`, for standard input:
+examples/ also has a barrier, a prime counter that shares out its work, a program with no hot spot,
+and a ticket lock that backs off. A file can be `-`, for standard input:
 
     tmp/combnet assemble examples/primes.asm | tmp/combnet run - --cores 256 --split-room 1
 
@@ -69,12 +69,13 @@ is the greatest length that any had. A delay is the cycles from a request to its
     0       25,600  12,995,584  99.11%       0  153,857      507.64            570
 
 - `runs` is how often the cores ran an instruction. `cycles` has its delay for each run that made a
-  request, and 1 for each other. `share` is out of cores × the run's cycles.
+  request, 1 + x for each `pause x`, and 1 for each other. `share` is out of cores × the run's
+  cycles.
 - `merged` counts the requests that joined another and stayed behind in a switch.
 - `missed` counts the times that an addition entered a queue that held another to the same word,
   because the switch had no room for the split. That can happen once in each layer. If it's high in
   the run with merging, try a larger `--split-room`.
-- `idle` has the cycles of cores that had halted or been stopped.
+- `idle` has the cycles of cores that had halted or been stopped, even in the middle of a pause.
 - The words with the most cycles come first, and the lower word on a tie. Those past `--words` are
   gathered in a row `others`.
 
@@ -89,7 +90,8 @@ queue it's about to join, if the switch has room for the split.
 
 Every core runs the same program, an instruction each cycle, and waits for each memory reply. It has
 registers r0 to r15, which start at 0, and r0 stays 0. Words and registers are signed 32-bit
-numbers, and wrap. Dividing by 0 or using an address outside memory is a fault.
+numbers, and wrap. Dividing by 0, using an address outside memory or asking for a pause outside 0 to
+65,535 is a fault.
 
 | Opcode | Instruction | Does |
 |-|-|-|
@@ -103,6 +105,7 @@ numbers, and wrap. Dividing by 0 or using an address outside memory is a fault.
 | 19 | `load d, [x]` | d = word x |
 | 20 | `store [x], a` | word x = a |
 | 21 | `faa d, [x], a` | d = word x, and a is added to that word, in one step |
+| 22 | `pause x` | takes its own cycle, and then this core does nothing for x more |
 
 d, a and b are registers. x is a register plus a number, such as `r3`, `-5`, `0xff` or `table+r3`.
 In assembly, `name:` is a label, `name = 8` is a constant, and `;` begins a comment.
@@ -110,6 +113,18 @@ In assembly, `name:` is a label, `name = 8` is a constant, and `;` begins a comm
 In a byte program, each instruction has 8 bytes: the opcode, d, a, b, and a little-endian 32-bit n.
 x is register b plus n, and a label is n, counted in instructions from 0. Unused fields are 0, and
 the last instruction is a `halt` or a `jump`.
+
+### Backing off
+`pause 5` in cycle 1 puts the core's next instruction in cycle 7, and `pause 0` just takes its own
+cycle. The other cores and the network go on meanwhile, and the cycles pass even if every core is
+pausing. A pause is one instruction, however long it is, and it makes no request.
+
+In examples/backoff.asm, a core that's waiting for a lock pauses between its looks. On 256 cores:
+
+| Cycles | merging | no merging |
+|-|-|-|
+| without the pause | 47,419 | 102,464 |
+| with it | 27,874 | 27,468 |
 
 ## What's proved and what's tested
 Proved, for every program, size and option:

@@ -244,6 +244,7 @@ test "each example leaves the right words, with and without merging" with scenar
     ("private.asm", "words 32-39:  100  100  100  100  100    0"),
     ("barrier.asm", "words 0-7:  370  0  0"),
     ("primes.asm", "words 0-7:  10035  1229  0"),
+    ("backoff.asm", "words 0-7:  37  37  37  0"),
   )
 
   with_program(take_a_number, () => { expect run_example(name, "-n 37").count(words) == 2 })
