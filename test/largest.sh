@@ -52,6 +52,23 @@ END
 "$PROGRAM" profile sweep --cores 256 --words 1 > report
 expect_twice '^others +1,048,560 '
 
+# Each core pauses 100 times, for up to the longest that it can, and no two for the same time.
+cat > pauses.asm <<END
+        core r1
+        mul r1, r1, -1
+again:  pause r1+65535
+        add r2, r2, 1
+        sub r3, r2, 100
+        jne r3, r0, again
+        halt 0
+END
+"$PROGRAM" run pauses.asm --cores 256 > report
+grep -qE '^cycles +6,553,903 +6,553,903$' report
+grep -qE '^instructions +103,168 +103,168$' report
+"$PROGRAM" profile pauses.asm --cores 256 > report
+expect_twice '^3 +25,600 +1,674,457,600 '
+expect_twice '^idle +- +3,264,000 '
+
 # 200,000 instructions, each with a label.
 awk 'BEGIN { for (i = 0; i < 200000; i++) print "line" i ": add r1, r1, 1"; print "halt r1" }' > long.asm
 "$PROGRAM" assemble long.asm | "$PROGRAM" run - --cores 256 > report
