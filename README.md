@@ -143,6 +143,10 @@ Proved, for every program, size and option:
 - **No core runs after the cycle limit.** While the last requests are answered, the emulator skips
   the cycles that only wait for banks, so each of its steps moves a request or brings a bank to the
   end of its work. That skipping leaves the report's figures the same is only tested.
+- **A pause only passes time.** `pause x`, with x from 0 to 65,535, changes no register, and its core
+  has no request in flight until it's over, so it changes no word. The core runs nothing for exactly
+  x more cycles, and then goes on to its next instruction, unless the run has been stopped. That any
+  other x is reported as a fault, and that a pause counts as one instruction, is only tested.
 - **Two requests merge only if** both are additions, their addresses match, and the switch's count
   of splits is below its room. That count is the number of requests that are really waiting in the
   switch. It never passes the room, and is 0 when the network is idle. No two switches share a count.
@@ -170,8 +174,8 @@ Only tested:
   traffic figures agree with a plain second version of the network, and whole runs of generated
   programs agree with the same cores on that network.
 - Profiling never changes a run, and a profile's totals are those in the run's summary. On generated
-  programs that halt, fault and reach the cycle limit, every row's figures agree with a plain count
-  of what each core is doing in each cycle.
+  programs that pause, halt, fault and reach the cycle limit, every row's figures agree with a plain
+  count of what each core is doing in each cycle.
 - What each instruction computes, the bytes that the assembler gives, that each option reaches the
   machine, and the text of the report and the profile.
 
@@ -179,4 +183,5 @@ Apart from the proof, a search finds the one-at-a-time order in tests that mix l
 additions on up to 256 cores.
 
 With 256 cores, a run takes about a second for every 150 million instructions, or for every 2 million
-requests to one jammed word. A profile takes up to twice as long.
+requests to one jammed word. A profile takes up to twice as long. Cycles in which every core is
+pausing aren't skipped, and take about a second for every 25 million.

@@ -40,6 +40,12 @@ type Machine {
       core < @network.design.cores and not @network.is_waiting(core)
     }
   }
+  // A core that's pausing runs nothing, and has no request in flight.
+  claim every core: Core {
+    if @pauses.cores.has(core) {
+      core < @network.design.cores and not @running.has(core) and not @network.is_waiting(core)
+    }
+  }
   // No core is forgotten. Until there's a fault, each one runs, waits, pauses or has halted.
   claim @first_fault is not none or every core in 0..@network.design.cores {
     @running.has(u8(core))
@@ -76,6 +82,7 @@ spec fn Machine.is_counted_to(self, profiler: Profiler, cycle: Int) -> Bool {
 fn Machine.new(design: Design, counts_misses: Bool) -> Machine {
   claim result.network.design == design and every core: Core { not result.network.is_waiting(core) }
   claim result.network.now == 0 and every core: Core { result.processors[core].position == 0 }
+  claim result.pauses.all_wake_after(0)
 
   var running = LineSet()
   for core in 0..design.cores {
@@ -137,7 +144,7 @@ fn run_with(edit profiler: Profiler?, code: Program, design: Design, max_cycles:
 }
 
 fn Machine.run(edit self, code: Program, max_cycles: Cycles?, edit profiler: Profiler?) -> Ending {
-  proved require @is_inside(code), @network.now == 0
+  proved require @is_inside(code), @network.now == 0, @pauses.all_wake_after(0)
   proved require if profiler is some(watcher) {
     watcher.by_instruction.size == code.instructions.size
       and @is_watched_by(watcher)
@@ -161,7 +168,11 @@ fn Machine.run(edit self, code: Program, max_cycles: Cycles?, edit profiler: Pro
     if max_cycles is some(limit) { machine.network.now <= limit }
   }
 
+  // No core is still pausing in the cycle in which it should go on.
+  claim before Machine.step_cores(machine, _) { machine.pauses.all_wake_after(machine.network.now) }
+
   loop {
+    invariant @pauses.all_wake_after(@network.now)
     invariant if profiler is some(watcher) {
       watcher.by_instruction.size == code.instructions.size
         and @is_watched_by(watcher)
@@ -234,7 +245,7 @@ fn Machine.move_network(edit self) -> LineSet {
       and @network.sent_in(core) == (old @network).sent_in(core)
   }
 
-  claim @network.now == old @network.now + 1
+  claim @network.now == old @network.now + 1 and identical(@pauses, old @pauses)
   claim (old @network).is_idle()
     or @network.is_ahead_of(old @network)
     or @network.has_waited_for_banks(old @network)
@@ -265,8 +276,31 @@ fn Machine.move_network(edit self) -> LineSet {
 
 // Returns the cores whose pause has ended.
 fn Machine.wake_cores(edit self) -> LineSet {
+  proved require @pauses.all_wake_after(@network.now - 1)
+  claim identical(self, Machine { ..old self, running: @running, pauses: @pauses })
+  claim @pauses.wakes_at == old @pauses.wakes_at
+
+  // A core goes on in exactly the cycle that its pause set.
+  claim every core: Core {
+    result.has(core) == ((old @pauses).cores.has(core) and @pauses.wakes_at[core] == @network.now)
+      and @pauses.cores.has(core) == ((old @pauses).cores.has(core) and not result.has(core))
+      and @running.has(core) == ((old @running).has(core) or result.has(core))
+  }
+
   woken = @pauses.end(@network.now)
-  for core in woken.members() { @running.add(core) }
+  for core in woken.members() {
+    invariant every each: Core {
+      if _rest.holds(each) { woken.has(each) }
+    }
+
+    invariant every each: Core {
+      @running.has(each)
+        == ((old @running).has(each) or (woken.has(each) and not _rest.holds(each)))
+    }
+
+    @running.add(core)
+  }
+
   woken
 }
 
@@ -283,10 +317,36 @@ spec fn Machine.has_stepped(self, earlier: Machine) -> Bool {
   }
 }
 
+// Whether a core that was at `pause x` will go on after x more cycles, with its registers as they
+// were. Any other core isn't pausing.
+spec fn Machine.has_obeyed_pause(self, earlier: Machine, code: Program, core: Core) -> Bool {
+  if earlier.processors[core].next_pause(code) is some(length) {
+    @pauses.cores.has(core)
+      and @pauses.wakes_at[core] == @network.now + 1 + length
+      and @processors[core].has_only_moved_on(earlier.processors[core])
+  } else {
+    not @pauses.cores.has(core)
+  }
+}
+
+// Whether a core's registers, position and pause are as they were.
+spec fn Machine.has_left_alone(self, earlier: Machine, core: Core) -> Bool {
+  @processors[core] == earlier.processors[core]
+    and @pauses.cores.has(core) == earlier.pauses.cores.has(core)
+    and @pauses.wakes_at[core] == earlier.pauses.wakes_at[core]
+}
+
 fn Machine.step_cores(edit self, code: Program) {
   proved require @is_inside(code)
   claim @is_inside(code) and @network.now == old @network.now
   claim @has_stepped(old self)
+  claim every core: Core {
+    if (old @running).has(core) {
+      @has_obeyed_pause(old self, code, core)
+    } else {
+      @has_left_alone(old self, core)
+    }
+  }
 
   // The network is given each request that a core makes, and no other.
   claim after Processor.step(core: asker) returned :sent(made) {
@@ -302,6 +362,14 @@ fn Machine.step_cores(edit self, code: Program) {
     invariant @is_inside(code) and @has_stepped(old self)
     invariant every each: Core {
       if _rest.holds(each) { @running.has(each) }
+    }
+
+    invariant every each: Core {
+      if (old @running).has(each) and not _rest.holds(each) {
+        @has_obeyed_pause(old self, code, each)
+      } else {
+        @has_left_alone(old self, each)
+      }
     }
 
     match @processors[core].step(code, core, @network.design.cores) {
@@ -345,7 +413,27 @@ fn Machine.count_replies(self, answered: LineSet, edit profiler: Profiler) {
 }
 
 fn count_pauses(cores: LineSet, last: Time, edit profiler: Profiler) {
-  for core in cores.members() { profiler.count_pause(core, last) }
+  proved require every core: Core {
+    if cores.has(core) {
+      core < profiler.cores.size and profiler.cores[core].counted <= last
+    }
+  }
+
+  claim profiler.has_counted(old profiler, last, core => cores.has(core))
+
+  for core in cores.members() {
+    invariant every each: Core {
+      if _rest.holds(each) { cores.has(each) }
+    }
+
+    invariant profiler.has_counted(
+      old profiler,
+      last,
+      each => cores.has(each) and not _rest.holds(each),
+    )
+
+    profiler.count_pause(core, last)
+  }
 }
 
 // Counts the instructions that the cores are about to run.

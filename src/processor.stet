@@ -41,10 +41,31 @@ pub fn Processor.receive(edit self, reply: i32) {
   @write(@reply_register, reply)
 }
 
+// The length of the pause that's next, if that's what is next and it's in range.
+pub spec fn Processor.next_pause(self, code: Program) -> Int? {
+  Instruction { op, b, n, .. } = try code.instructions.get(@position)
+  length = Int(@registers[b] +% n)
+  if op == :pause and 0 <= length <= 65_535 { length } else { none }
+}
+
+// Whether the core has gone on to its next instruction, and nothing else has changed.
+pub spec fn Processor.has_only_moved_on(self, earlier: Processor) -> Bool {
+  @position == earlier.position + 1
+    and @registers == earlier.registers
+    and @reply_register == earlier.reply_register
+}
+
 pub inline fn Processor.step(edit self, code: Program, core: Core, cores: CoreCount) -> Outcome {
   require @position < code.instructions.size
   claim never panics
   claim @position < code.instructions.size
+
+  // A pause only passes time, and nothing else makes a core pause.
+  claim if (old self).next_pause(code) is some(cycles) {
+    result is :paused(length) and length == cycles and @has_only_moved_on(old self)
+  } else {
+    result is not :paused(_)
+  }
 
   Instruction { op, d, a, b, n } = code.instructions[@position]
   left = @registers[a]
