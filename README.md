@@ -184,4 +184,4 @@ additions on up to 256 cores.
 
 With 256 cores, a run takes about a second for every 150 million instructions, or for every 2 million
 requests to one jammed word. A profile takes up to twice as long. Cycles in which every core is
-pausing aren't skipped, and take about a second for every 25 million.
+pausing aren't skipped, and take about a second for every 60 million.
