@@ -223,7 +223,7 @@ fn Machine.drain(edit self, edit profiler: Profiler?) {
 // A fault stops every core, since the others might wait forever for the one that failed.
 fn Machine.ending(self, max_cycles: Cycles?) -> Ending? {
   if @first_fault is some(fault) { return :faulted(fault) }
-  if @running.is_empty() and @pauses.cores.is_empty() and @network.is_idle() { return :all_halted }
+  if @running.is_empty() and @network.is_idle() and @pauses.cores.is_empty() { return :all_halted }
   if @network.now == max_cycles { :out_of_cycles } else { none }
 }
 
@@ -251,6 +251,8 @@ fn Machine.move_network(edit self) -> LineSet {
     or @network.has_waited_for_banks(old @network)
 
   answered = @network.tick()
+  if answered.is_empty() { return answered }  // This is quicker than a loop over no cores.
+
   for core in answered.members() {
     decreases _rest.measure()
     invariant every each: Core {
