@@ -128,37 +128,28 @@ In examples/backoff.asm, a core that's waiting for a lock pauses between its loo
 
 ## What's proved and what's tested
 Proved, for every program, size and option:
-- **Replies have a one-at-a-time order.** However merges nest and overlap with loads and stores,
-  there's one order of a whole run's requests that gives every reply, and what's in memory. Each
-  request has one turn in it, between being sent and being answered. src/serial.stet defines this.
-  The proof runs from the request that a core makes to the reply in its register, and to the memory
-  that the network hands over at the end. That an instruction makes the right request and names the
-  right register, and that the report shows that memory, is only tested.
-- **A reply reaches the core that asked, once.** A message is in just one queue, on the route between
-  its core and its bank. A request that has merged waits in a switch that its keeper's reply comes
-  back through. A core's wait ends only with its own reply, and a run only ends once no core waits.
+- **Replies have a one-at-a-time order.** However requests merge, serving them one at a time in some
+  order would give the same replies and the same final memory. Each request has one turn in that
+  order, between being sent and being answered. src/serial.stet defines this.
+- **A reply reaches the core that asked, once.** A core's wait ends only with its own reply, and a
+  run only ends once no core waits.
 - **The network never locks up.** While requests are in flight, each cycle brings one nearer to its
-  reply, unless a bank is at work. So once the cores stop sending, all are answered. That cores which
-  never let up can't starve another is only tested.
-- **No core runs after the cycle limit.** While the last requests are answered, the emulator skips
-  the cycles that only wait for banks, so each of its steps moves a request or brings a bank to the
-  end of its work. That skipping leaves the report's figures the same is only tested.
-- **A pause only passes time.** `pause x`, with x from 0 to 65,535, changes no register, and its core
-  has no request in flight until it's over, so it changes no word. The core runs nothing for exactly
-  x more cycles, and then goes on to its next instruction, unless the run has been stopped. That any
-  other x is reported as a fault, and that a pause counts as one instruction, is only tested.
-- **Two requests merge only if** both are additions, their addresses match, and the switch's count
-  of splits is below its room. That count is the number of requests that are really waiting in the
-  switch. It never passes the room, and is 0 when the network is idle. No two switches share a count.
-  When a switch looks at an addition that can merge, it does merge. That a switch looks at each one
-  as soon as it can is only tested.
-- **A queue** gives up its messages in the order that they came, and never holds more than its size.
-- **A profile counts every cycle of every core exactly once,** however the run ends. Each core's
-  cycles are counted in order, with no gap or overlap, and the instructions' cycles and the idle ones
-  add up to cores × the run's cycles. That each goes to the right row is only tested.
-- **A profile's figures by instruction and by word add up to the same** requests, total delay, merges
-  and misses. That they have the same longest delay, and that the printed tables show these figures,
+  reply, unless a bank is at work. So once the cores stop sending, all are answered.
+- **No core runs after the cycle limit.** The requests in flight are still answered, and slow banks
+  don't make that last part slow to emulate.
+- **A pause only passes time.** `pause x`, with x from 0 to 65,535, changes no register and no word.
+  Its core runs nothing for x more cycles, and is then ready for its next instruction, unless the run
+  has been stopped. That it runs that instruction at once is only tested.
+- **Two requests merge only if** both are additions, their addresses match, and the switch has room
+  for the split. Each switch has its own room, and only the requests that are waiting in it take any.
+  When a switch looks at an addition that can merge, it does merge. That it looks as soon as it can
   is only tested.
+- **A queue** gives up its messages in the order that they came, and never holds more than its size.
+- **A profile counts every cycle of every core exactly once,** however the run ends. So its rows,
+  with `idle`, add up to cores × the run's cycles. That each cycle goes to the right row is only
+  tested.
+- **A profile's two tables add up to the same** requests, total delay, merges and misses. That they
+  have the same longest delay is only tested.
 - **No program or assembly text can crash** the decoder, the assembler, a run or the making of its
   report or profile. There are two exceptions: running out of memory, and a total that outgrows 64
   bits, which would take years of running. The libraries that read the options and the files, and
@@ -168,16 +159,20 @@ The compiler also checks that a run allocates nothing between its first cycle an
 a profile, and that neither a run nor its report can use the clock, chance or anything else outside.
 
 Only tested:
-- No core is starved. In four kinds of jam, on up to 256 cores, no request waits longer than fair
-  switches would make it.
-- The cycles, delays and queue lengths are the machine's real ones. Every reply, its cycle and the
-  traffic figures agree with a plain second version of the network, and whole runs of generated
-  programs agree with the same cores on that network.
+- Each core that's ready runs one instruction in every cycle, and the instruction does what the table
+  above says. That includes the request that it makes, the register that it names for the reply, and
+  any fault, such as a pause that's out of range.
+- Cores that never stop sending can't starve another. In four kinds of jam, on up to 256 cores, no
+  request waits longer than fair switches would make it.
+- The counts of cycles and instructions, the delays and the queue lengths are the machine's real
+  ones, even where a stopped run skips its waits for banks. Every reply, its cycle and the traffic
+  figures agree with a plain second version of the network, and whole runs of generated programs
+  agree with the same cores on that network.
 - Profiling never changes a run, and a profile's totals are those in the run's summary. On generated
   programs that pause, halt, fault and reach the cycle limit, every row's figures agree with a plain
   count of what each core is doing in each cycle.
-- What each instruction computes, the bytes that the assembler gives, that each option reaches the
-  machine, and the text of the report and the profile.
+- The assembler gives the right bytes, each option reaches the machine, and the printed report and
+  profile show the run's own memory and figures.
 
 Apart from the proof, a search finds the one-at-a-time order in tests that mix loads, stores and
 additions on up to 256 cores.
