@@ -1,5 +1,55 @@
 # Reviews
 
+## 2027-01-08, a second review, at 1b852e8
+One new bug, which is about speed, and matters less than the one about slow banks below. That one is
+still open, since no code has changed. No wrong answer or crash was found.
+
+### Bug: cores that pause out of step make a run 7 to 13 times slower
+Run this with `--cores 256`. Each core has its own length of pause, as is usual in backing off.
+
+           core r1
+           set r2, 1000000
+    again: pause r1+128
+           sub r2, r2, 1
+           jne r2, r0, again
+           halt 0
+
+- **The right answer** is the report in about 12 s. The run has 768 million instructions and 386
+  million cycles, and README.md gives a second for every 150 million instructions, and one for every
+  60 million cycles in which every core is pausing. With `pause 383` in line 3, the run has exactly
+  the same counts, and does take 12 s.
+- **The program** gave the right report after 1 min 23 s.
+- **A worse case** has `pause r1` after `core r1`, and `pause 253` in the loop, so that the cores
+  start a cycle apart. That took 2 min 22 s, against 11 s with the cores in step. `profile` is as slow.
+- **Only long runs suffer.** With a tenth of the rounds, the first program takes 7 s.
+  examples/backoff.asm, changed to take its lock 1,000 times on each core, takes 8 s.
+
+### For the owner to decide
+- **Standard output isn't checked against the source.** `combnet assemble p.asm >> p.asm` adds the
+  bytes to the source, and `1<> p.asm` writes over it. Both exit with 0. NOTES.md only promises to
+  refuse an `--out`, and few would type either. Should these be refused too?
+
+### What was tried
+- All five examples, and the two changes that their comments suggest, on every count of cores from 1
+  to 256, at the defaults and with random options. The results and memory of all 3,584 runs were
+  what the programs should compute, such as 1,229 primes, and each ticket given out once.
+- Every cycle limit, from 1 to past the end, for a program that pauses, adds, loads and stores. The
+  exit codes were right, `run` agreed with `profile`, and every addition that ran reached memory.
+- 6,000 random values in assembly. Each of the 1,205 that were accepted had the bytes that Python's
+  arithmetic gives, and the others were refused with their line.
+- README.md's speed figures, on 27 mixes of traffic, buffers and pauses. Apart from the bug, the
+  slowest was 256 words in one bank with queues of 128, at 4 s for 2 million requests. No profile took
+  twice as long as its run.
+- Two `assemble`s that write one file while `run` reads it, with `kill -9` sent to one at a random
+  time, 60 times. The file was always whole. A write that failed left the old file as it was.
+- An `--out` that's a named pipe, a device, a dangling link or a roundabout path to the source. Swapped
+  arguments, closed streams, names that aren't UTF-8, UTF-16 text, odd spellings of options, one
+  processor and a small stack.
+- 2 million instructions, 30 million blank lines, a chain of 500,000 constants and a full memory, each
+  in under 5 s. The profile of the 2 million took 1.7 GB, for 348 MB of tables.
+
+README.md's list of what's proved wasn't checked again.
+
 ## 2027-01-08, at 4284e4a
 One bug, which is about speed. No wrong answer, crash or starved core was found.
 
