@@ -918,3 +918,42 @@ test "a program can't end with a pause" with scenarios {
     }
   })
 }
+
+test "the whole profile of shares that end in an exact half" with scenarios {
+  source = """
+    pause 200
+    pause 28
+    pause 19768
+    halt 0
+
+    """
+
+  expected = """
+    1 core, 1 layer, queues of 4, room for 8 splits, 2 cycles at a bank
+
+    == With merging ==
+    line   runs  cycles    share  merged  missed  mean delay  longest delay  instruction
+    1         1     201    1.01%       -       -           -              -  pause 200
+    2         1      29    0.15%       -       -           -              -  pause 28
+    3         1  19,769   98.85%       -       -           -              -  pause 19768
+    4         1       1    0.01%       -       -           -              -  halt 0
+    idle      -       0    0.00%       -       -           -              -
+    total     4  20,000  100.00%       -       -           -              -
+
+    no requests
+
+    == Without merging ==
+    line   runs  cycles    share  merged  missed  mean delay  longest delay  instruction
+    1         1     201    1.01%       -       -           -              -  pause 200
+    2         1      29    0.15%       -       -           -              -  pause 28
+    3         1  19,769   98.85%       -       -           -              -  pause 19768
+    4         1       1    0.01%       -       -           -              -  halt 0
+    idle      -       0    0.00%       -       -           -              -
+    total     4  20,000  100.00%       -       -           -              -
+
+    no requests
+
+    """
+
+  check_profile(source, "-n 1", expected)
+}
