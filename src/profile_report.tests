@@ -66,3 +66,32 @@ test "the lower word wins a tie, and the words that aren't listed are gathered" 
 test "with no requests, there's no table by word" {
   expect word_table(Profile { ..made_up_profile(), by_word: [Tally {}] }, 10) == "no requests\n"
 }
+
+// Whether a figure is the quotient to two places, with a half going up.
+fn is_rounded(figure: Str, above: i128, below: i128) -> Bool {
+  (whole, some(places)) = figure.replace(",", "").cut('.') else return false
+  hundredths = i128("{whole}{places}".to_int() else return false)
+  places.size == 2 and -below < 2 * (hundredths * below - 100 * above) <= below
+}
+
+// 256 cores for 10^15 cycles is about 2^58.
+type Total = Int where 1 <= it <= 1 << 58
+type Hundredths = Int where 0 <= it < 10_000
+
+// Drawn totals seldom give a half, so this also tries the parts that are nearest to one.
+test "every mean and share is the exact quotient, rounded" (
+  drawn: Total,
+  other: Total,
+  hundredths: Hundredths,
+) {
+  for whole in [drawn, drawn.round_up(20_000), ((1 << 58) - drawn + 1).round_up(20_000)] {
+    half = whole / 20_000 * (2 * hundredths + 1)
+    for part in [other % whole, whole, max(half - 1, 0), half, half + 1] {
+      expect is_rounded(cycle_cells(part, whole)[1].trim_suffix("%"), 100 * i128(part), whole)
+
+      requests = whole.ceil_div(100)
+      expect is_rounded(tally_cells(Tally { requests, cycles: part })[2], part, requests)
+      expect is_rounded(report.ratio(part, requests), part, requests)
+    }
+  }
+}
