@@ -51,8 +51,8 @@ None.
   in which a reply arrives belongs to the core's next instruction, or to `idle` in a stopped run.
 - A request that merges keeps its own delay, in its own row. A miss is charged only to the addition
   that enters the queue, and not to those that have joined it. Waiting to enter isn't a miss.
-- A profile's shares are rounded as the report's means are, so they needn't add up to 100.00%. Its
-  counts have commas, and the numbers of its lines, instructions and words don't.
+- Each of a profile's shares is rounded by itself, so they needn't add up to 100.00%. Its counts
+  have commas, and the numbers of its lines, instructions and words don't.
 - A profile shows a line of assembly with its label, without its comment, and with each stretch of
   spaces and tabs as one space. Any other control character inside it is shown as U+FFFD.
 - In assembly, a number may be from -2^31 to 2^32 - 1, and a constant can only use names above it.

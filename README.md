@@ -51,6 +51,9 @@ switch remembered at once. For the queues in each direction, `mean queue` is the
 all of the layer's queues and all cycles, `busiest` is the highest mean of one queue, and `longest`
 is the greatest length that any had. A delay is the cycles from a request to its reply.
 
+Every mean, share and speedup, here and in a profile, is the exact quotient rounded to two places,
+with a half going up.
+
 ## The profile
 `profile` makes the same two runs, and shows two tables for each. Without merging,
 `tmp/combnet profile examples/counter.asm --cores 256` gives:

@@ -18,7 +18,7 @@ import ./wiring { Core, CoreCount, Layer, LayerCount, Line, Switch, max_layers, 
 pub type Cycles = Int where it >= 1
 
 // The end of a run may skip 256 of these waits at once, and 256 delays each include them. With this
-// limit, their total is far inside 64 bits, and their mean keeps its two places in a float.
+// limit, their total is far inside 64 bits.
 pub type MemoryCycles = Int where 1 <= it <= 1_000_000_000
 
 pub data Design {

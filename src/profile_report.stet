@@ -119,7 +119,7 @@ fn cost_cells(cost: Cost, whole: Int) -> List<Text> {
 }
 
 fn cycle_cells(cycles: Int, whole: Int) -> List<Text> {
-  [cycles.with_commas(), "{report.two_places(100.0 * F64(cycles) / F64(whole))}%"]
+  [cycles.with_commas(), report.percentage(cycles, whole)]
 }
 
 fn tally_cells(tally: Tally) -> List<Text> {

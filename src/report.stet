@@ -172,9 +172,15 @@ fn delay_cells(delays: Delays) -> List<Text> {
   [delays.shortest.with_commas(), ratio(delays.total, delays.count), delays.longest.with_commas()]
 }
 
-pub fn ratio(above: Int, below: Int) -> Text { two_places(F64(above) / F64(below)) }
+pub fn ratio(above: Int, below: Int) -> Text { two_places(above, below, scale: 1) }
 
-pub fn two_places(number: F64) -> Text { number.to_fixed(2).with_commas() }
+pub fn percentage(part: Int, whole: Int) -> Text { "{two_places(part, whole, scale: 100)}%" }
+
+// Rounds the exact quotient, which a float wouldn't hold, with a half going up.
+fn two_places(above: Int, below: Int, scale: u8) -> Text {
+  hundredths = above.mul_div(100 * Int(scale), below, :half_up) else totals.too_large()
+  "{(hundredths / 100).with_commas()}.{(hundredths % 100).zero_pad(2)}"
+}
 
 // Puts the first column on the left, and lines up the others as numbers.
 pub fn format_rows(rows: [List<Text>]) -> Text {
