@@ -957,3 +957,51 @@ test "the whole profile of shares that end in an exact half" with scenarios {
 
   check_profile(source, "-n 1", expected)
 }
+
+test "the whole profile of lines that end with a lone CR, CR LF and LF" with scenarios {
+  source = "set r1, 1 ; one\radd r1, r1, 1\r\n\r; two\radd r1, r1, 40\nhalt r1\r"
+  expected = """
+    1 core, 1 layer, queues of 4, room for 8 splits, 2 cycles at a bank
+
+    == With merging ==
+    line   runs  cycles    share  merged  missed  mean delay  longest delay  instruction
+    1         1       1   25.00%       -       -           -              -  set r1, 1
+    2         1       1   25.00%       -       -           -              -  add r1, r1, 1
+    5         1       1   25.00%       -       -           -              -  add r1, r1, 40
+    6         1       1   25.00%       -       -           -              -  halt r1
+    idle      -       0    0.00%       -       -           -              -
+    total     4       4  100.00%       -       -           -              -
+
+    no requests
+
+    == Without merging ==
+    line   runs  cycles    share  merged  missed  mean delay  longest delay  instruction
+    1         1       1   25.00%       -       -           -              -  set r1, 1
+    2         1       1   25.00%       -       -           -              -  add r1, r1, 1
+    5         1       1   25.00%       -       -           -              -  add r1, r1, 40
+    6         1       1   25.00%       -       -           -              -  halt r1
+    idle      -       0    0.00%       -       -           -              -
+    total     4       4  100.00%       -       -           -              -
+
+    no requests
+
+    """
+
+  check_profile(source, "-n 1", expected)
+}
+
+test "a lone CR ends a comment, and counts as a line in a mistake or a fault" with scenarios {
+  scenarios.run(main, autostart: false, () => {
+    expect run_command("run - -n 1", input: "set r1, 1 ; one\radd r1, r1, 1\nhalt r1").stdout
+        .count("core 0:  2\n")
+      == 2
+    for command in ["assemble", "run", "profile"] {
+      expect run_command("{command} -", input: "; one\r\r\n\n\rfly\rhalt 0")
+        == CommandResult { exit_code: 1, stderr: "combnet: line 5: there's no instruction 'fly'\n" }
+    }
+
+    expect run_command("run -", input: "; one\r\rdiv r1, r1, 0\rhalt 0").stderr
+        .count("core 0 at line 3 divided by 0\n")
+      == 2
+  })
+}
