@@ -80,3 +80,45 @@ test "any text is refused, or gives bytes that can be run" (picks: List<u8>, noi
     expect program.decode(code.encode()).instructions == code.instructions
   }
 }
+
+table LineEnd | text: Str {
+  lf          | "\n"
+  cr_lf       | "\r\n"
+  cr          | "\r"
+}
+
+data DrawnLine { halts_with: u8?, comment: Text?, end: LineEnd }
+
+// Other programs end a line at each of these.
+const other_breaks = "\u{b}\u{c}\u{1c}\u{1d}\u{1e}\u{85}\u{2028}\u{2029}"
+
+test "each instruction is kept, at its own line, however the lines end" (
+  drawn: List<DrawnLine>,
+  has_byte_order_mark: Bool,
+) {
+  var source: Text = if has_byte_order_mark { "\u{feff}" } else { "" }
+  var expected = List<SourceLine>()
+  for index, line in drawn {
+    if line.halts_with is some(result) {
+      source.add("halt {result}")
+      expected.push(SourceLine { number: index + 1, text: "halt {result}" })
+    }
+
+    if line.comment is some(comment) {
+      source.add(";{comment.replace("\r", "").replace("\n", "")}{other_breaks}halt 0")
+    }
+
+    // Without this, an empty line's LF would make a CR LF with the CR before it.
+    if source.ends_with("\r") and line.end == :lf { source.add(" ") }
+    source.add(line.end.text)
+  }
+
+  expected.push(SourceLine { number: drawn.size + 1, text: "halt 0" })
+  code = assemble(expected.map(line => line.text).join("\n"))
+  expect assemble_listing(source + "halt 0") == Listing { code, lines: expected }
+  expect assemble(source + "halt 0") == code
+  expect assemble(source + "fly") fails Mistake {
+    line: drawn.size + 1,
+    message: "there's no instruction 'fly'",
+  }
+}
