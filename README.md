@@ -111,7 +111,8 @@ numbers, and wrap. Dividing by 0, using an address outside memory or asking for 
 | 22 | `pause x` | takes its own cycle, and then this core does nothing for x more |
 
 d, a and b are registers. x is a register plus a number, such as `r3`, `-5`, `0xff` or `table+r3`.
-In assembly, `name:` is a label, `name = 8` is a constant, and `;` begins a comment.
+In assembly, `name:` is a label, `name = 8` is a constant, and `;` begins a comment. A line ends
+with LF, CR LF or a lone CR, and with nothing else.
 
 In a byte program, each instruction has 8 bytes: the opcode, d, a, b, and a little-endian 32-bit n.
 x is register b plus n, and a label is n, counted in instructions from 0. Unused fields are 0, and

@@ -20,14 +20,14 @@ data Statement { line: Int, text: Str }
 
 pub fn assemble(source: Str) -> Program {
   var names = Names()
-  statements = read_statements(source.lines(), edit names)
+  statements = read_statements(split_lines(source), edit names)
   parse_program(statements, names)
 }
 
 // Assembles the source, and keeps each instruction's line.
 pub fn assemble_listing(source: Str) -> Listing {
   var names = Names()
-  lines = source.lines()
+  lines = split_lines(source)
   statements = read_statements(lines, edit names)
   Listing {
     code: parse_program(statements, names),
@@ -36,6 +36,18 @@ pub fn assemble_listing(source: Str) -> Listing {
       text: without_comment(lines[each.line - 1]),
     }),
   }
+}
+
+// A line ends with LF, CR LF or a lone CR. `lines` knows the first two.
+fn split_lines(source: Str) -> List<Str> {
+  if not source.has('\r') { return source.lines() }  // This is quicker than a look at each line.
+
+  var lines = List<Str>()
+  for stretch in source.lines() {
+    for line in stretch.split('\r') { lines.push(line) }
+  }
+
+  lines
 }
 
 fn without_comment(line: Str) -> Str { line.cut(';').0.trim() }
