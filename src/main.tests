@@ -1005,3 +1005,20 @@ test "a lone CR ends a comment, and counts as a line in a mistake or a fault" wi
       == 2
   })
 }
+
+const holds_text_refusal = CommandResult {
+  exit_code: 2,
+  stderr: "combnet: --out holds text, so it isn't replaced\n",
+}
+
+test "assemble doesn't replace a source that's piped in, or another one" with scenarios {
+  source = "set r1, 6\nhalt r1+1\n"
+  input = each("-", "q.asm")
+  scenarios.run(main, autostart: false, () => {
+    write_file("p.asm", source)
+    write_file("q.asm", "halt 0")
+    expect run_command("assemble {input} -o p.asm", input: source) == holds_text_refusal
+    expect scenarios.read_file("p.asm") == source
+    expect run_command("profile p.asm -n 1").stdout.count("-  halt r1+1\n") == 2
+  })
+}

@@ -54,6 +54,17 @@ for assemble in by_name redirected open_to_write_too as_a_device; do
   done
 done
 
+# Nor is standard output written if it's the source.
+appended() { "$@" >> "$output"; }
+written_over() { "$@" 1<> "$output"; }
+
+output=source
+for print in appended written_over; do
+  expect_exit 2 $print "$PROGRAM" assemble source
+  expect_text err 'standard output is the source file'
+  echo 'halt 7' | cmp - source
+done
+
 # Whatever is wrong with a path, the exit code says whether it was the input or the output.
 ln -s loop loop
 for bad in loop . missing/file source/file "$(printf '%0300d' 0)"; do
