@@ -1022,3 +1022,49 @@ test "assemble doesn't replace a source that's piped in, or another one" with sc
     expect run_command("profile p.asm -n 1").stdout.count("-  halt r1+1\n") == 2
   })
 }
+
+const halt_7: List<u8> = [0, 0, 0, 0, 7, 0, 0, 0]
+
+// The padding puts the drawn bytes beyond the first few reads.
+test "assemble never replaces a file of text, and replaces any other" (
+  drawn: List<u8>,
+  is_padded: Bool,
+  is_piped: Bool,
+) with scenarios {
+  padding = List.filled(if is_padded { 20_000 } else { 0 }, u8(';'))
+  without_0 = drawn.filter(byte => byte != 0)
+  scenarios.run(main, autostart: false, () => {
+    write_file("source", "halt 7")
+    for contents in [padding + drawn, padding + without_0, padding + without_0 + [0] + padding] {
+      write_file("out", contents)
+      result = run_command("assemble {if is_piped { "-" } else { "source" }} -o out", "halt 7")
+      if contents.is_empty() or contents.has(0) {
+        expect result == CommandResult {} and scenarios.read_file_bytes("out") == halt_7
+      } else {
+        expect result == holds_text_refusal and scenarios.read_file_bytes("out") == contents
+      }
+    }
+  })
+}
+
+// As in `generate | tee out | combnet assemble - -o out`.
+test "nor does it replace text that's written while it waits for its source" with scenarios {
+  scenarios.run(main, autostart: false, () => {
+    process = start_command("assemble - -o out")
+    process.type_text("halt 7")
+    expect process.wait_for_exit(1s) is none
+    write_file("out", "halt 7")
+    process.close_input()
+    expect process.wait_for_exit(1m) == 2 and scenarios.read_file("out") == "halt 7"
+  })
+}
+
+test "nor a file that it can't read" with scenarios {
+  scenarios.run(main, autostart: false, () => {
+    scenarios.main_host().edit_disk(disk => { disk.fixed_mode = 0o200 })
+    expect run_command("assemble - -o out", input: "halt 7") == CommandResult {}
+    expect run_command("assemble - -o out", input: "halt 0")
+      == CommandResult { exit_code: 2, stderr: "combnet: \"out\": access is denied\n" }
+    expect scenarios.read_file_bytes("out") == halt_7
+  })
+}
