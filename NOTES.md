@@ -18,6 +18,7 @@ None.
    that `run` gives for the same program and options.
 9. A pause only passes time. It changes no register and no word, and after `pause x` in cycle c, the
    core runs its next instruction in cycle c + 1 + x, unless the run has been stopped.
+10. `assemble --out` never replaces a file of text.
 
 ## Other rules
 - A core has at most one request in flight. That makes memory sequentially consistent, and bounds
@@ -56,5 +57,7 @@ None.
 - A profile shows a line of assembly with its label, without its comment, and with each stretch of
   spaces and tabs as one space. Any other control character inside it is shown as U+FFFD.
 - In assembly, a number may be from -2^31 to 2^32 - 1, and a constant can only use names above it.
-- `assemble` refuses an `--out` that's its source, whether that's named or redirected to standard
-  input. It can't tell what feeds a pipe. It leaves its output file alone if it finds a mistake.
+- `assemble` leaves its output file alone if it finds a mistake. It refuses an output before it looks
+  for mistakes, and refuses an `--out` that it can't read even if that's empty.
+- It looks for text in `--out` again just before it saves. It takes no lock, so it can miss text that
+  another program writes during the save.

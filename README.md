@@ -44,6 +44,14 @@ any other is assembled first.
 It exits with 1 if the program is malformed, faults or reaches the cycle limit, with 2 for a bad
 option or a file that can't be read, and with 3 if its output can't be written.
 
+`assemble` protects your text. It exits with 2, and writes nothing, if:
+- `--out` is the source, or is an ordinary file that holds text or can't be read, or a link to one. A
+  file holds text if it isn't empty and has no 0 byte.
+- There's no `--out`, and standard output is the same ordinary file as the source, as after
+  `>> p.asm`. The source may be named or redirected to standard input.
+
+The shell's `> p.asm` empties a source before combnet starts, so that can't be protected. Use `-o`.
+
 ## The report
 Each run shows what each core halted with (`-` if it didn't), the rows of memory that aren't all 0,
 and a line for each layer of switches, starting from the cores. `most splits` is the most that one
@@ -176,7 +184,8 @@ Only tested:
   programs that pause, halt, fault and reach the cycle limit, every row's figures agree with a plain
   count of what each core is doing in each cycle.
 - The assembler gives the right bytes, each option reaches the machine, and the printed report and
-  profile show the run's own memory and figures.
+  profile show the run's own memory and figures, rounded exactly.
+- `assemble --out` never replaces a file of text.
 
 Apart from the proof, a search finds the one-at-a-time order in tests that mix loads, stores and
 additions on up to 256 cores.

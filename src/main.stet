@@ -110,12 +110,15 @@ fn bad_assembly(mistake: Mistake) -> Failure {
 }
 
 fn assemble(file: Path?, out: Path?) {
-  if out is some(output) and would_overwrite(output, file) {
-    fail Failure { exit: :bad_argument, messages: ["--out is the source file"] }
+  if would_overwrite(out else "/dev/stdout", file) {
+    output = if out is none { "standard output" } else { "--out" }
+    fail Failure { exit: :bad_argument, messages: ["{output} is the source file"] }
   }
 
+  refuse_text(out)
   source = io.reader_or_stdin(file).read_all().utf8_lossy()
   code = assembler.assemble(source) catch e { fail bad_assembly(e) }
+  refuse_text(out)  // It may have been written since, as by a `tee` that feeds standard input.
   io.save_or_print(out, add => add(code.encode())) catch e {
     fail Failure { exit: :output_lost, messages: ["{e}"] }
   }
@@ -124,8 +127,28 @@ fn assemble(file: Path?, out: Path?) {
 // Standard input may have been redirected from the output. A terminal can be both, and lose
 // nothing.
 fn would_overwrite(output: Path, source: Path?) -> Bool {
+  is_ordinary_file(output) and io.is_same_file(source else "/dev/stdin", output)
+}
+
+fn refuse_text(out: Path?) {
+  if out is some(output) and is_ordinary_file(output) and holds_text(output) {
+    fail Failure { exit: :bad_argument, messages: ["--out holds text, so it isn't replaced"] }
+  }
+}
+
+fn is_ordinary_file(output: Path) -> Bool {
   existing = io.stat(output) catch e { fail Failure { exit: :output_lost, messages: ["{e}"] } }
-  existing?.kind == :file and io.is_same_file(source else "/dev/stdin", output)
+  existing?.kind == :file
+}
+
+fn holds_text(file: Path) -> Bool {
+  var is_empty = true
+  for chunk in io.reader(file) {
+    if chunk.has(0) { return false }
+    is_empty = false
+  }
+
+  not is_empty
 }
 
 fn main() -> u8 {
