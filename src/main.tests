@@ -1068,3 +1068,65 @@ test "nor a file that it can't read" with scenarios {
     expect scenarios.read_file_bytes("out") == halt_7
   })
 }
+
+test "the whole profile of pauses and a limit that fall while the banks work" with scenarios {
+  source = """
+    ; Pauses end, and the limit falls, while the banks are at work.
+           core r1
+           mul r2, r1, 9000
+           and r3, r1, 1
+    again: pause r2+5
+           faa r4, [r3], r1
+           load r5, [8]
+           jump again
+
+    """
+
+  expected = """
+    6 cores, 3 layers, queues of 1, room for 1 split, 1,000,000,000 cycles at a bank
+
+    == With merging ==
+    Stopped: some cores hadn't halted at the cycle limit
+    line   runs           cycles    share  merged  missed        mean delay  longest delay  instruction
+    2         6                6    0.00%       -       -                 -              -  core r1
+    3         6                6    0.00%       -       -                 -              -  mul r2, r1, 9000
+    4         6                6    0.00%       -       -                 -              -  and r3, r1, 1
+    5        24          576,144    0.00%       -       -                 -              -  again: pause r2+5
+    6        24   55,999,820,070   32.18%       4       0  2,333,325,836.25  7,999,999,993  faa r4, [r3], r1
+    7        22  103,999,630,860   59.77%       0       0  4,727,255,948.18  8,000,000,000  load r5, [8]
+    8        18               18    0.00%       -       -                 -              -  jump again
+    idle      -   13,999,972,992    8.05%       -       -                 -              -
+    total   106  174,000,000,102  100.00%       4       0  3,478,248,933.26  8,000,000,000
+
+    word  requests           cycles   share  merged  missed        mean delay  longest delay
+    8           22  103,999,630,860  59.77%       0       0  4,727,255,948.18  8,000,000,000
+    0           10   39,999,801,972  22.99%       3       0  3,999,980,197.20  7,999,999,993
+    1           14   16,000,018,098   9.20%       1       0  1,142,858,435.57  1,999,982,007
+
+    == Without merging ==
+    Stopped: some cores hadn't halted at the cycle limit
+    line   runs           cycles    share  merged  missed        mean delay  longest delay  instruction
+    2         6                6    0.00%       -       -                 -              -  core r1
+    3         6                6    0.00%       -       -                 -              -  mul r2, r1, 9000
+    4         6                6    0.00%       -       -                 -              -  and r3, r1, 1
+    5        23          585,138    0.00%       -       -                 -              -  again: pause r2+5
+    6        23   60,999,820,063   35.06%       0       0  2,652,166,089.70  7,999,999,993  faa r4, [r3], r1
+    7        19   98,999,639,874   56.90%       0       0  5,210,507,361.79  8,999,991,000  load r5, [8]
+    8        17               17    0.00%       -       -                 -              -  jump again
+    idle      -   13,999,954,992    8.05%       -       -                 -              -
+    total   100  174,000,000,102  100.00%       0       0  3,809,510,950.88  8,999,991,000
+
+    word  requests          cycles   share  merged  missed        mean delay  longest delay
+    8           19  98,999,639,874  56.90%       0       0  5,210,507,361.79  8,999,991,000
+    0           10  44,999,801,972  25.86%       0       0  4,499,980,197.20  7,999,999,993
+    1           13  16,000,018,091   9.20%       0       0  1,230,770,622.38  2,999,964,007
+
+    """
+
+  check_profile(
+    source,
+    "-n 6 --queue-size 1 --split-room 1 --memory-cycles 1000000000 --max-cycles 25000000000",
+    expected,
+    stop: "some cores hadn't halted at the cycle limit",
+  )
+}

@@ -1,0 +1,52 @@
+#!/bin/sh
+# Checks that the built program, $PROGRAM, spends no time on cycles in which nothing happens.
+set -eu
+
+# Runs a command that would take many minutes if it emulated every cycle, and checks its exit code.
+promptly() {
+  expected_code=$1
+  shift
+  code=0
+  timeout 60 "$PROGRAM" "$@" > report 2> errors || code=$?
+  [ "$code" = "$expected_code" ] || { echo "$*: exit code $code: $(cat errors)"; exit 1; }
+}
+
+# Checks that the file report has each of the lines on standard input, however they're spaced.
+expect_lines() {
+  tr -s ' ' < report > squeezed
+  while read -r line; do
+    grep -qxF -- "$line" squeezed || { echo "expected '$line'"; tail -20 report; exit 1; }
+  done
+}
+
+cat > counter.asm <<END
+        set r1, 1
+        set r2, 100
+again:  faa r3, [0], r1
+        sub r2, r2, 1
+        jne r2, r0, again
+        halt r3
+END
+promptly 0 run counter.asm --cores 256 --memory-cycles 100000
+expect_lines <<END
+cores 0-7: 25599 25598 25597 25596 25595 25594 25593 25592
+cores 0-7: 25374 25598 25470 25502 25406 25566 25438 25534
+1 0 0 0.01 0.05 3 0.00 0.00 1
+2 0 0 0.50 3.97 4 0.00 0.00 1
+7 0 0 0.02 4.00 4 0.00 0.00 1
+cycles 10,001,903 2,560,000,022
+instructions 77,568 77,568
+shortest delay 100,017 100,017
+mean delay 100,017.00 25,472,498.19
+longest delay 100,017 28,599,998
+Speedup from merging: 255.95
+END
+promptly 0 run counter.asm --cores 256 --memory-cycles 1000000000
+expect_lines <<END
+cycles 100,000,001,903 25,600,000,000,022
+Speedup from merging: 256.00
+END
+promptly 0 profile counter.asm --cores 256 --memory-cycles 1000000000
+expect_lines <<END
+0 25,600 25,600,000,435,200 100.00% 25,500 0 1,000,000,017.00 1,000,000,017
+END
