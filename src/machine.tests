@@ -348,3 +348,59 @@ test "a profile adds up when a stopped run skips billions of cycles" (seed: u32,
   expect profiled.run == run(busy_program(seed), design, 20)
   check_totals(profiled, design)
 }
+
+type ManyCycles = Int where 1 <= it <= 400
+
+test "a run in which the cores mostly wait agrees with a plain one, wherever it's stopped" (
+  cores: SomeCores,
+  queue_size: Small,
+  room: Small,
+  memory_cycles: SomeCycles,
+  max_cycles: ManyCycles,
+  seed: u32,
+) {
+  design = Design { cores, queue_size, split_room: room - 1, memory_cycles }
+  _ = check_run(pausing_program(seed), design, max_cycles)
+}
+
+// Every jump goes forward, so the program ends by itself.
+fn without_loops(code: Program) -> Program {
+  var instructions = copy code.instructions
+  for at, each in code.instructions {
+    if each.op.operands.has(:target) { instructions[at].n = max(each.n, i32(at + 1)) }
+  }
+
+  Program(instructions)
+}
+
+const slow = 10_000_000  // far longer than all else that a generated program does
+
+type SlowerCycles = Int where slow <= it <= 1_000_000_000
+
+// Things then happen in the same order, so each total grows in step with the banks' time. A machine
+// that emulated each cycle of any wait would never finish this test.
+test "making slow banks slower only stretches the waits" (
+  cores: SomeCores,
+  queue_size: Small,
+  room: Small,
+  memory_cycles: SlowerCycles,
+  seed: u32,
+) {
+  code = without_loops(pausing_program(seed))
+  design = Design { cores, queue_size, split_room: room - 1, memory_cycles }
+  first = run(code, Design { ..design, memory_cycles: slow }, none)
+  second = run(code, Design { ..design, memory_cycles: slow + 1 }, none)
+  profiled = profile(code, design, none)
+  expect profiled.run == run(code, design, none)
+  expect Run { ..profiled.run, cycles: first.cycles, traffic: first.traffic } == first
+  check_totals(profiled, design)
+  for at, total in time_totals(first) {
+    growth = time_totals(second)[at] - total
+    expect time_totals(profiled.run)[at] == total + growth * (memory_cycles - slow)
+  }
+}
+
+fn time_totals(done: Run) -> List<Int> {
+  [done.cycles, done.traffic.delays.total, done.traffic.delays.longest]
+    + done.traffic.layers.flat_map(layer => [layer.to_memory.total, layer.to_cores.total])
+}
