@@ -9,8 +9,8 @@ None.
 3. A switch merges requests only when both are additions, their addresses match, and it has room to
    remember the split.
 4. No queue holds more than its size, and a run allocates nothing once it has begun.
-5. The lengths and delays in the report are those that the machine really had, and the same program
-   and options always give the same report.
+5. Every figure is the one that the machine would have if each cycle were emulated in turn, however
+   the run ends. The same program and options always give the same report.
 6. No program, however damaged, crashes the emulator. It's refused, or its fault is reported.
 7. Every cycle of every core is counted exactly once in a profile's table by instruction, in the row
    for what that core was really doing, however the run ends.
@@ -39,8 +39,7 @@ None.
 - A bank starts its next request only once its last reply has left.
 - A fault stops every core at the end of that cycle, and the lowest faulting core is reported.
 - After a fault or the cycle limit, the requests in flight are still answered, and those cycles
-  count, so the report can show more cycles than the limit. That takes the emulator no longer for
-  slow banks. The report is printed, with no speedup.
+  count, so the report can show more cycles than the limit. The report is printed, with no speedup.
 - A fault or the cycle limit cuts a pause short, and the run doesn't wait for it. In a profile, its
   row has its cycles up to the one in which the cores stopped, and any later ones are `idle`.
 - A pause's x wraps to 32 bits, as any x does, before it's checked. One that's out of range still

@@ -177,7 +177,7 @@ Only tested:
 - Cores that never stop sending can't starve another. In four kinds of jam, on up to 256 cores, no
   request waits longer than fair switches would make it.
 - The counts of cycles and instructions, the delays and the queue lengths are the machine's real
-  ones, even where a stopped run skips its waits for banks. Every reply, its cycle and the traffic
+  ones, even where a run skips the cycles in which nothing happens. Every reply, its cycle and the traffic
   figures agree with a plain second version of the network, and whole runs of generated programs
   agree with the same cores on that network.
 - Profiling never changes a run, and a profile's totals are those in the run's summary. On generated
@@ -191,5 +191,6 @@ Apart from the proof, a search finds the one-at-a-time order in tests that mix l
 additions on up to 256 cores.
 
 With 256 cores, a run takes about a second for every 150 million instructions, or for every 2 million
-requests to one jammed word. A profile takes up to twice as long. Cycles in which every core is
-pausing aren't skipped, and take about a second for every 60 million.
+requests to one jammed word. A profile takes up to twice as long. A stretch in which no core runs
+an instruction and no message moves takes next to no time, however long it is. Its cycles still count
+in every figure.

@@ -197,6 +197,11 @@ fn Machine.run(edit self, code: Program, max_cycles: Cycles?, edit profiler: Pro
       @drain(edit profiler)
       return ending
     }
+
+    // No core runs again until a reply comes or a pause ends.
+    if @running.is_empty() {
+      @network.skip_still_cycles(until: min(@pauses.next_wake, max_cycles else @pauses.next_wake))
+    }
   }
 }
 

@@ -148,9 +148,13 @@ pub spec fn Network.moves_left(self) -> Int {
   total_moves_left(@places)
 }
 
-// The cycles until every bank has finished what it has begun.
-pub spec fn Network.bank_cycles_left(self) -> Int {
-  max(latest(@bank_started_at) + @design.memory_cycles - @now, 0)
+// Whether a bank holds a reply that won't be ready by this cycle.
+pub spec fn Network.is_at_work(self, bank: Line, cycle: Int) -> Bool {
+  @to_cores[@layers].occupied.has(bank) and cycle < @bank_started_at[bank] + @design.memory_cycles
+}
+
+pub spec fn Network.has_bank_at_work(self) -> Bool {
+  any bank: Line { @is_at_work(bank, @now) }
 }
 
 // How many banks won't have finished what they've begun by this cycle.
@@ -245,37 +249,38 @@ pub fn Network.tick(edit self) -> LineSet {
   answered
 }
 
-// After a cycle in which nothing moved, nothing will until a bank finishes. This goes straight to
-// the cycle before that.
-pub fn Network.skip_still_cycles(edit self) {
+// After a cycle in which nothing moved, nothing will until a bank finishes or a core sends. This
+// goes straight to the cycle before the next bank finishes, or before `until` if that's sooner.
+pub fn Network.skip_still_cycles(edit self, until: Time? = none) {
   claim identical(self, Network { ..old self, now: @now })
-  claim @banks_busy_in(@now) == @banks_busy_in(old @now)
-  claim if not @has_moved and (old self).bank_cycles_left() > 0 {
-    @banks_busy_in(@now + 1) < @banks_busy_in(@now)
-  }
+  claim @now == old @now or (not @has_moved and @now > old @now)
+  claim if until is some(end) { @now == old @now or @now < end }
+
+  // It never skips a cycle in which a bank finishes, and it goes as far as it may.
+  claim every bank: Line { @is_at_work(bank, @now) == @is_at_work(bank, old @now) }
+  claim @has_moved
+    or @banks_busy_in(@now + 1) < @banks_busy_in(old @now)
+    or if until is some(end) { @now + 1 >= end } else { not (old self).has_bank_at_work() }
 
   if @has_moved { return }
-  started = earliest_after(@bank_started_at, @now - @design.memory_cycles) else return
-  @now = started.checked_add(@design.memory_cycles - 1) else totals.too_large()
-}
+  var next = until
+  for bank in @to_cores[@layers].occupied.members() {
+    decreases _rest.measure()
+    invariant next == until
+      or (next is some(first)
+        and @now < first < (until else first + 1)
+        and @bank_started_at.has(first - @design.memory_cycles))
+    invariant every each: Line {
+      if @is_at_work(each, @now) and not _rest.holds(each) {
+        next is some(first) and @is_at_work(each, first - 1)
+      }
+    }
 
-fn earliest_after(times: [Time], moment: Int) -> Time? {
-  claim if result is some(first) {
-    first > moment
-      and count_after(times, first) < count_after(times, first - 1)
-      and count_after(times, first - 1) == count_after(times, moment)
-  } else {
-    every time in times { time <= moment }
+    finish = @bank_started_at[bank].checked_add(@design.memory_cycles) else totals.too_large()
+    if finish > @now { next = min(next else finish, finish) }
   }
 
-  var earliest: Time? = none
-  for time in times {
-    invariant if earliest is some(first) { first > moment and times.has(first) }
-
-    if time > moment { earliest = min(earliest else time, time) }
-  }
-
-  earliest
+  if next is some(first) { @now = max(@now, first - 1) }
 }
 
 // The reply to a core's latest request, once it has come.
@@ -339,7 +344,7 @@ fn Network.deliver_replies(edit self) -> LineSet {
 fn Network.move_replies(edit self) {
   claim @follows(old self)
 
-  spec is_clear = (old @to_cores)[0].is_empty() and (old self).bank_cycles_left() == 0
+  spec is_clear = (old @to_cores)[0].is_empty() and not (old self).has_bank_at_work()
   claim @is_ahead_of(old self)
     or not is_clear
     or every row in 0..=@layers { @to_cores[row].is_empty() }

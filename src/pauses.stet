@@ -11,7 +11,8 @@ pub type Pauses {
   pub readonly cores: LineSet,
   // the cycle of each core's next instruction
   pub readonly wakes_at: [Time; max_lines] = [0; max_lines],
-  next_wake: Time = no_time,  // Until this cycle, there's no need to look at the cores.
+  // Until this cycle, there's no need to look at the cores.
+  pub readonly next_wake: Time = no_time,
 }
   claim every core: Core {
     if @cores.has(core) { @next_wake <= @wakes_at[core] }

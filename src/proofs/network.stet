@@ -107,7 +107,7 @@ pub spec fn Network.has_waited_for_banks(self, earlier: Network) -> Bool {
     and @moves_left() == earlier.moves_left()
     and @now == earlier.now + 1
     and identical(@bank_started_at, earlier.bank_started_at)
-    and @bank_cycles_left() > 0
+    and @has_bank_at_work()
 }
 
 spec fn are_behind_full_queues(stalled: LayerSets, rows: Rows) -> Bool {
@@ -126,15 +126,6 @@ proof fn empty_row_stalls_nothing(stalled: LayerSets, rows: Rows, layer: Layer) 
   claim if rows[layer + 1].is_empty() {
     every line: Line { not stalled[layer].has(line) }
   }
-}
-
-spec fn latest(times: [Time]) -> Int {
-  opaque
-
-  claim every time in times { time <= result }
-  claim times.is_empty() or any time in times { time == result }
-
-  times.max() else 0
 }
 
 spec fn count_after(times: [Time], moment: Int) -> Int {
@@ -156,7 +147,7 @@ spec fn Network.inputs(self, direction: Direction, layer: Layer) -> LineSet {
 spec fn Network.is_clear(self, direction: Direction, layer: Layer) -> Bool {
   match direction {
     :to_memory => @to_memory[layer + 1].is_empty()
-    :to_cores => @to_cores[layer].is_empty() and @bank_cycles_left() == 0
+    :to_cores => @to_cores[layer].is_empty() and not @has_bank_at_work()
   }
 }
 
