@@ -38,7 +38,7 @@ any other is assembled first.
 | `--queue-size` | 4 | The messages that fit in each queue of a switch, 1 to 256 |
 | `--split-room` | 8 | The splits that each switch can remember at once, 0 to 256 |
 | `--memory-cycles` | 2 | How long a bank takes over each request, 1 to a billion |
-| `--max-cycles` | none | Stops a program that might never halt |
+| `--max-cycles` | 10^15 | Stops a program that might never halt. Every run stops at cycle 1,000,000,000,000,000, and a higher value means that limit |
 | `--words` | 10 | How many words `profile` lists, 1 to 65,536 |
 
 It exits with 1 if the program is malformed, faults or reaches the cycle limit, with 2 for a bad
@@ -147,8 +147,8 @@ Proved, for every program, size and option:
   run only ends once no core waits.
 - **The network never locks up.** While requests are in flight, each cycle brings one nearer to its
   reply, unless a bank is at work. So once the cores stop sending, all are answered.
-- **No core runs after the cycle limit.** The requests in flight are still answered, and slow banks
-  don't make that last part slow to emulate.
+- **No core runs after the cycle limit,** whether that's `--max-cycles` or 10^15. The requests in
+  flight are still answered, and slow banks don't make that last part slow to emulate.
 - **A pause only passes time.** `pause x`, with x from 0 to 65,535, changes no register and no word.
   Its core runs nothing for x more cycles, and is then ready for its next instruction, unless the run
   has been stopped. That it runs that instruction at once is only tested.
@@ -164,8 +164,8 @@ Proved, for every program, size and option:
   have the same longest delay is only tested.
 - **No program or assembly text can crash** the decoder, the assembler, a run or the making of its
   report or profile. There are two exceptions: running out of memory, and a total that outgrows 64
-  bits, which would take years of running. The libraries that read the options and the files, and
-  that run the two machines side by side, are outside this proof.
+  bits. That the cycle limit prevents the second is only tested. The libraries that read the options
+  and the files, and that run the two machines side by side, are outside this proof.
 
 The compiler also checks that a run allocates nothing between its first cycle and its last, even with
 a profile, and that neither a run nor its report can use the clock, chance or anything else outside.

@@ -11,6 +11,9 @@ import ./requests { Memory }
 import ./totals
 import ./wiring { Core, max_lines }
 
+// Every run is stopped in this cycle at the latest, which keeps its totals inside 64 bits.
+pub const cycle_limit = 1_000_000_000_000_000
+
 pub data CoreFault { core: Core, position: Size, fault: Fault }
 pub type Ending = all_halted | out_of_cycles | faulted(CoreFault)
 
@@ -168,11 +171,14 @@ fn Machine.run(edit self, code: Program, max_cycles: Cycles?, edit profiler: Pro
     if max_cycles is some(limit) { machine.network.now <= limit }
   }
 
+  claim before Machine.step_cores(machine, _) { machine.network.now <= 1_000_000_000_000_000 }
+
   // No core is still pausing in the cycle in which it should go on.
   claim before Machine.step_cores(machine, _) { machine.pauses.all_wake_after(machine.network.now) }
 
+  last_cycle = min(max_cycles else cycle_limit, cycle_limit)
   loop {
-    invariant @pauses.all_wake_after(@network.now)
+    invariant @network.now < last_cycle and @pauses.all_wake_after(@network.now)
     invariant if profiler is some(watcher) {
       watcher.by_instruction.size == code.instructions.size
         and @is_watched_by(watcher)
@@ -191,7 +197,7 @@ fn Machine.run(edit self, code: Program, max_cycles: Cycles?, edit profiler: Pro
     }
 
     @step_cores(code)
-    if @ending(max_cycles) is some(ending) {
+    if @ending(last_cycle) is some(ending) {
       // A pause that's cut short is counted up to here. After that, its core is idle.
       if edit profiler is some(watcher) { count_pauses(@pauses.cores, @network.now, edit watcher) }
       @drain(edit profiler)
@@ -200,7 +206,7 @@ fn Machine.run(edit self, code: Program, max_cycles: Cycles?, edit profiler: Pro
 
     // No core runs again until a reply comes or a pause ends.
     if @running.is_empty() {
-      @network.skip_still_cycles(until: min(@pauses.next_wake, max_cycles else @pauses.next_wake))
+      @network.skip_still_cycles(until: min(@pauses.next_wake, last_cycle))
     }
   }
 }
@@ -226,10 +232,10 @@ fn Machine.drain(edit self, edit profiler: Profiler?) {
 }
 
 // A fault stops every core, since the others might wait forever for the one that failed.
-fn Machine.ending(self, max_cycles: Cycles?) -> Ending? {
+fn Machine.ending(self, last_cycle: Cycles) -> Ending? {
   if @first_fault is some(fault) { return :faulted(fault) }
   if @running.is_empty() and @network.is_idle() and @pauses.cores.is_empty() { return :all_halted }
-  if @network.now == max_cycles { :out_of_cycles } else { none }
+  if @network.now == last_cycle { :out_of_cycles } else { none }
 }
 
 // Returns the cores that a reply reached.

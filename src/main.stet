@@ -5,7 +5,8 @@ import cli
 import io
 import ./assembler { Mistake }
 import ./listing { Listing }
-import ./network { Cycles, Design, MemoryCycles }
+import ./machine { cycle_limit }
+import ./network { Design, MemoryCycles }
 import ./profile_report { WordCount }
 import ./program
 import ./queues { Capacity }
@@ -29,7 +30,25 @@ data RunOptions {
   queue_size: Capacity = 4,         // how many messages fit in each queue
   split_room: Room = 8,             // how many splits each switch can remember
   memory_cycles: MemoryCycles = 2,  // how long a bank takes over each request
-  max_cycles: Cycles?,              // stop the cores after this many cycles
+  max_cycles: CycleOption?,         // stop the cores after this many cycles (at least 1)
+} where max_cycles is not some(given) or given.cycles >= 1, "--max-cycles must be at least 1"
+
+// A number that's too high for an Int is still accepted, since it only means the cycle limit.
+data CycleOption { cycles: Int }
+
+CycleOption is Shown {
+  fn text(self) -> Text { "{@cycles}" }
+}
+
+CycleOption is FromText {
+  misfit = "has to be an integer"
+
+  fn read(text: Str) -> CycleOption? {
+    if text.to_int() is some(cycles) { return CycleOption { cycles } }
+    digits = text.trim_prefix("+")
+    if digits.is_empty() or not digits.bytes.all(c => c.is_digit()) { return none }
+    CycleOption { cycles: cycle_limit }
+  }
 }
 
 data ProfileOptions {
@@ -47,7 +66,7 @@ fn RunOptions.design(self) -> Design {
 
 Command is cli.Cli
 AssembleOptions is cli.Cli { out as "-o --out" }
-RunOptions is cli.Cli { cores as "-n --cores" }
+RunOptions is cli.Cli { cores as "-n --cores", max_cycles as "--max-cycles N" }
 
 table Exit     | code: u8 {
   bad_program  | 1
@@ -70,13 +89,13 @@ fn execute(command: Command) {
 
 fn run(file: Path?, options: RunOptions) {
   listing = read_program(file)
-  comparison = report.compare(listing.code, options.design(), options.max_cycles)
+  comparison = report.compare(listing.code, options.design(), options.max_cycles?.cycles)
   print_report(comparison.text(listing), comparison.problems(listing))
 }
 
 fn profile(file: Path?, options: RunOptions, words: WordCount) {
   listing = read_program(file)
-  profiles = profile_report.compare(listing.code, options.design(), options.max_cycles)
+  profiles = profile_report.compare(listing.code, options.design(), options.max_cycles?.cycles)
   print_report(profiles.text(listing, words), profiles.runs.problems(listing))
 }
 

@@ -1130,3 +1130,28 @@ test "the whole profile of pauses and a limit that fall while the banks work" wi
     stop: "some cores hadn't halted at the cycle limit",
   )
 }
+
+test "--max-cycles is any integer from 1 up" with scenarios {
+  with_program(take_a_number, () => {
+    for high in [
+      "1000000000000001",
+      "+9223372036854775807",
+      "9223372036854775808",
+      "9".repeat(50),
+    ] {
+      expect run_command("run in -n 4 --queue-size 2 --max-cycles {high}")
+        == CommandResult { stdout: four_cores_report }
+    }
+
+    for (value, why) in [
+      ("0", "must be at least 1"),
+      ("-5", "must be at least 1"),
+      ("+", "has to be an integer"),
+      ("1e30", "has to be an integer"),
+      ("-99999999999999999999", "has to be an integer"),
+    ] {
+      expect run_command("profile in --max-cycles {value}")
+        == CommandResult { exit_code: 2, stderr: "combnet: --max-cycles {why} (see --help)\n" }
+    }
+  })
+}

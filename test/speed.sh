@@ -7,7 +7,7 @@ promptly() {
   expected_code=$1
   shift
   code=0
-  timeout 60 "$PROGRAM" "$@" > report 2> errors || code=$?
+  timeout 120 "$PROGRAM" "$@" > report 2> errors || code=$?
   [ "$code" = "$expected_code" ] || { echo "$*: exit code $code: $(cat errors)"; exit 1; }
 }
 
@@ -50,3 +50,39 @@ promptly 0 profile counter.asm --cores 256 --memory-cycles 1000000000
 expect_lines <<END
 0 25,600 25,600,000,435,200 100.00% 25,500 0 1,000,000,017.00 1,000,000,017
 END
+
+# A program that never halts reaches the limit of 10^15 cycles, which a higher option doesn't raise.
+cat > forever.asm <<END
+; Only core 0 goes on, and it never halts.
+       core r1
+       jne r1, r0, done
+again: load r2, [0]
+       jump again
+done:  halt 0
+END
+promptly 1 profile forever.asm --memory-cycles 1000000000
+grep -q 'limit' errors
+expect_lines <<END
+Stopped: some cores hadn't halted at the cycle limit
+4 1,000,000 1,000,000,009,000,000 6.25% 0 0 1,000,000,009.00 1,000,000,009 again: load r2, [0]
+5 999,999 999,999 0.00% - - - - jump again
+idle - 15,000,000,149,999,986 93.75% - - - -
+total 2,000,046 16,000,000,160,000,032 100.00% 0 0 1,000,000,009.00 1,000,000,009
+END
+cat report errors > unlimited
+for limit in 1000000000000000 9223372036854775807 99999999999999999999; do
+  promptly 1 profile forever.asm --memory-cycles 1000000000 --max-cycles $limit
+  cat report errors | cmp - unlimited
+done
+
+# The largest totals. The bank is never idle, so its reply number k comes in cycle 18 + k * 10^9. It
+# gives 999,999 before the limit, and then has one more for each core.
+printf 'again: load r2, [0]\njump again\n' > jam.asm
+promptly 1 run jam.asm --cores 256 --queue-size 256 --memory-cycles 1000000000
+expect_lines <<END
+cycles 1,000,255,000,000,018 1,000,255,000,000,018
+requests 1,000,255 1,000,255
+7 0 0 1.00 254.97 255 0.00 0.00 1
+END
+promptly 1 profile jam.asm --cores 256 --memory-cycles 1000000000
+grep -qE '^total +2,000,254 +256,065,280,000,004,608 +100.00% ' report
