@@ -1,5 +1,5 @@
 #!/bin/sh
-# Checks that the built program, $PROGRAM, spends no time on cycles in which nothing happens.
+# Checks that the built program, $PROGRAM, spends no time on cores that only wait or pause.
 set -eu
 
 # Runs a command that would take many minutes if it emulated every cycle, and checks its exit code.
@@ -86,3 +86,45 @@ requests 1,000,255 1,000,255
 END
 promptly 1 profile jam.asm --cores 256 --memory-cycles 1000000000
 grep -qE '^total +2,000,254 +256,065,280,000,004,608 +100.00% ' report
+
+# Writes a program in which each core runs the line $1, and then pauses for $2 in each of $3 rounds.
+pausing() {
+  printf 'core r1\n%s\nset r2, %s\nagain: pause %s\nsub r2, r2, 1\njne r2, r0, again\nhalt r1\n' \
+    "$1" "$3" "$2"
+}
+
+pausing '' r1+60000 20000 > long.asm
+promptly 0 run long.asm --cores 256
+expect_lines <<END
+cores 248-255: 248 249 250 251 252 253 254 255
+cycles 1,205,160,003 1,205,160,003
+instructions 15,360,768 15,360,768
+END
+
+# Out of step, the same instructions take about 3 times as long as in step, where most cycles are
+# skipped. If ending a pause took a look at every core, they'd take over 10 times as long.
+milliseconds() {
+  start=$(date +%s%N)
+  promptly 0 "$@" --cores 256
+  echo $((($(date +%s%N) - start) / 1000000))
+}
+
+# A busy machine can upset one timing, so this has three tries.
+keeps_up() {
+  for _ in 1 2 3; do
+    in_step=$(milliseconds $1 in_step.asm)
+    out_of_step=$(milliseconds $1 $2)
+    if [ $out_of_step -le $((6 * in_step)) ]; then return; fi
+  done
+
+  echo "$1 $2 took $out_of_step ms, against $in_step ms in step"
+  exit 1
+}
+
+pausing '' 383 30000 > in_step.asm
+pausing '' r1+128 30000 > own_lengths.asm
+pausing 'pause r1' 253 30000 > a_cycle_apart.asm
+for command in run profile; do
+  keeps_up $command own_lengths.asm
+  keeps_up $command a_cycle_apart.asm
+done
