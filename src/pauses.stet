@@ -1,4 +1,5 @@
 // The cores that are pausing, and when each goes on.
+import cost
 import ./line_set { LineSet }
 import ./processor { PauseLength }
 import ./queues { Time }
@@ -33,6 +34,7 @@ pub fn Pauses.new() -> Pauses {
 
 // Pauses a core for `length` cycles after this one.
 pub fn Pauses.begin(edit self, core: Core, now: Time, length: PauseLength) {
+  claim cost.steps() <= 64  // however many cores are pausing
   claim every each: Core {
     @cores.has(each) == (each == core or (old @cores).has(each))
       and @wakes_at[each] == if each == core { now + 1 + length } else { (old @wakes_at)[each] }
@@ -51,6 +53,7 @@ pub inline fn Pauses.is_due(self, now: Time) -> Bool {
 
 // Ends the pauses that are over by this cycle, and returns their cores.
 pub fn Pauses.end(edit self, now: Time) -> LineSet {
+  claim cost.steps() <= 64  // however many cores are pausing
   claim @wakes_at == old @wakes_at
   claim every core: Core {
     result.has(core) == ((old @cores).has(core) and @wakes_at[core] <= now)
