@@ -28,7 +28,7 @@ pub fn LineSet.remove(edit self, line: Line) {
 pub fn LineSet.is_empty(self) -> Bool {
   claim result == every line: Line { not @has(line) }
 
-  @words.all(word => word == 0)
+  @words[0] | @words[1] | @words[2] | @words[3] == 0  // This takes no branch for each word.
 }
 
 pub fn LineSet.size(self) -> Int { @words.sum(word => word.count_ones()) }
@@ -39,6 +39,30 @@ pub fn LineSet.without(self, other: LineSet) -> LineSet {
   var words = @words
   for index, word in other.words { words[index] &= ~word }
   LineSet { words }
+}
+
+pub fn LineSet.intersection(self, other: LineSet) -> LineSet {
+  claim every line: Line { result.has(line) == (@has(line) and other.has(line)) }
+
+  var words = @words
+  for index, word in other.words { words[index] &= word }
+  LineSet { words }
+}
+
+// Returns the lowest member that isn't below `low`.
+pub inline fn LineSet.first_from(self, low: Line) -> Line? {
+  claim if result is some(first) { @has(first) and first >= low }
+  claim every line: Line {
+    if @has(line) and line >= low { result is some(first) and first <= line }
+  }
+
+  var start = low - low % 64, word = @words[low / 64] & ~(bit(low) - 1)
+  while word == 0 {
+    start = try start.checked_add(64)
+    word = @words[start / 64]
+  }
+
+  start + u8(word.trailing_zeros())
 }
 
 // The members that a loop has yet to visit. `word` is what's left of the 64 lines from `start`.
@@ -100,6 +124,7 @@ test "agrees with a plain Set" (steps: List<(Bool, Line)>) {
     if is_added { lines.add(line) } else { lines.remove(line) }
     if is_added { _ = model.add(line) } else { _ = model.swap_remove(line) }
     expect lines.has(line) == is_added
+    expect lines.first_from(line) == model.keys().filter(each => each >= line).min()
   }
 
   visited = lines.members().list()

@@ -404,3 +404,33 @@ fn time_totals(done: Run) -> List<Int> {
   [done.cycles, done.traffic.delays.total, done.traffic.delays.longest]
     + done.traffic.layers.flat_map(layer => [layer.to_memory.total, layer.to_cores.total])
 }
+
+// A core's pause is `stride` longer than that of the core before it, modulo 65,536.
+data Backoff { base: u16, stride: u16 }
+type Backoffs = List<Backoff> where it.size <= 8
+
+test "long pauses take their own cycles, however they overlap" (
+  backoffs: Backoffs,
+  cores: CoreCount,
+) {
+  var instructions: List<Instruction> = [Instruction { op: :core, d: 1 }]
+  var halts_in = List.filled(cores, 2)
+  for backoff in backoffs {
+    instructions.extend([
+      Instruction { op: :multiply, d: 2, a: 1, n: backoff.stride },
+      Instruction { op: :add, d: 2, a: 2, n: backoff.base },
+      Instruction { op: :bit_and, d: 2, a: 2, n: 65_535 },
+      Instruction { op: :pause, b: 2 },
+    ])
+
+    for core in 0..cores {
+      halts_in[core] += 4 + (core * backoff.stride + backoff.base) % 65_536
+    }
+  }
+
+  code = Program(instructions + [Instruction { op: :halt }])
+  profiled = profile(code, design_for(cores, 8), none)
+  expect profiled.run == run(code, design_for(cores, 8), none)
+  expect profiled.run.ending == :all_halted and profiled.run.cycles == halts_in.max()
+  expect profiled.profile.idle_cycles == cores * profiled.run.cycles - halts_in.sum()
+}

@@ -1,28 +1,51 @@
 // The cores that are pausing, and when each goes on.
+//
+// They all go on within 65,536 cycles, so the low 16 bits of a cycle, its *slot*, tell their cycles
+// apart. The cores are filed by slot, so that ending one pause takes no look at the others.
 import cost
 import ./line_set { LineSet }
 import ./processor { PauseLength }
 import ./queues { Time }
+import ./slot_set { Slot, SlotSet, offset_of, page_of, slot_count }
 import ./totals
 import ./wiring { Core, max_lines }
 
 const no_time = Int.max_value()
 
+fn slot_of(cycle: Time) -> Slot { u16(cycle % slot_count) }
+
 pub type Pauses {
   pub readonly cores: LineSet,
   // the cycle of each core's next instruction
   pub readonly wakes_at: [Time; max_lines] = [0; max_lines],
-  // Until this cycle, there's no need to look at the cores.
-  pub readonly next_wake: Time = no_time,
+  pub readonly next_wake: Time = no_time,  // the earliest of those
+  used_slots: SlotSet = SlotSet(),
+  // A slot's cores are in both its page's set and its offset's. A set for each slot would be 2 MB.
+  by_page: [LineSet; 256] = [LineSet(); 256],
+  by_offset: [LineSet; 256] = [LineSet(); 256],
 }
   claim every core: Core {
-    if @cores.has(core) { @next_wake <= @wakes_at[core] }
+    if @cores.has(core) {
+      @next_wake <= @wakes_at[core] and @used_slots.has(slot_of(@wakes_at[core]))
+    }
+  }
+  claim every page: u8 {
+    every core: Core {
+      @by_page[page].has(core) == (@cores.has(core) and page_of(slot_of(@wakes_at[core])) == page)
+    }
+  }
+  claim every offset: u8 {
+    every core: Core {
+      @by_offset[offset].has(core)
+        == (@cores.has(core) and offset_of(slot_of(@wakes_at[core])) == offset)
+    }
   }
 
-// Whether every core that's pausing goes on later than this cycle.
+// Whether every core that's pausing goes on later than this cycle, and no later than it would after
+// the longest pause in it.
 pub spec fn Pauses.all_wake_after(self, cycle: Int) -> Bool {
   every core: Core {
-    if @cores.has(core) { @wakes_at[core] > cycle }
+    if @cores.has(core) { cycle < @wakes_at[core] <= cycle + slot_count }
   }
 }
 
@@ -34,25 +57,32 @@ pub fn Pauses.new() -> Pauses {
 
 // Pauses a core for `length` cycles after this one.
 pub fn Pauses.begin(edit self, core: Core, now: Time, length: PauseLength) {
+  proved require not @cores.has(core)
   claim cost.steps() <= 64  // however many cores are pausing
   claim every each: Core {
     @cores.has(each) == (each == core or (old @cores).has(each))
       and @wakes_at[each] == if each == core { now + 1 + length } else { (old @wakes_at)[each] }
   }
 
+  wake = now.checked_add(1 + length) else totals.too_large()
   @cores.add(core)
-  @wakes_at[core] = now.checked_add(1 + length) else totals.too_large()
-  @next_wake = min(@next_wake, @wakes_at[core])
+  @wakes_at[core] = wake
+  @next_wake = min(@next_wake, wake)
+  @used_slots.add(slot_of(wake))
+  @by_page[page_of(slot_of(wake))].add(core)
+  @by_offset[offset_of(slot_of(wake))].add(core)
 }
 
 pub inline fn Pauses.is_due(self, now: Time) -> Bool {
+  proved require @all_wake_after(now - 1)
   claim result or @all_wake_after(now)
 
   now >= @next_wake
 }
 
 // Ends the pauses that are over by this cycle, and returns their cores.
-pub fn Pauses.end(edit self, now: Time) -> LineSet {
+pub inline fn Pauses.end(edit self, now: Time) -> LineSet {
+  proved require @all_wake_after(now - 1)
   claim cost.steps() <= 64  // however many cores are pausing
   claim @wakes_at == old @wakes_at
   claim every core: Core {
@@ -60,29 +90,18 @@ pub fn Pauses.end(edit self, now: Time) -> LineSet {
       and @cores.has(core) == ((old @cores).has(core) and not result.has(core))
   }
 
-  var woken = LineSet()
-  @next_wake = no_time
-  for core in @cores.members() {
-    invariant every each: Core {
-      if _rest.holds(each) { @cores.has(each) }
-    }
-
-    invariant every each: Core {
-      if @cores.has(each) and not _rest.holds(each) {
-        woken.has(each) == (@wakes_at[each] <= now)
-          and (woken.has(each) or @next_wake <= @wakes_at[each])
-      } else {
-        not woken.has(each)
-      }
-    }
-
-    if @wakes_at[core] <= now {
-      woken.add(core)
-    } else {
-      @next_wake = min(@next_wake, @wakes_at[core])
-    }
+  slot = slot_of(now)
+  (page, offset) = (page_of(slot), offset_of(slot))
+  woken = @by_page[page].intersection(@by_offset[offset])
+  @by_page[page] = @by_page[page].without(woken)
+  @by_offset[offset] = @by_offset[offset].without(woken)
+  @cores = @cores.without(woken)
+  @used_slots.remove(slot)
+  @next_wake = if (@used_slots.first_from(slot) else @used_slots.first_from(0)) is some(next) {
+    now.checked_add(next -% slot) else totals.too_large()
+  } else {
+    no_time
   }
 
-  @cores = @cores.without(woken)
   woken
 }
