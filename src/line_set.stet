@@ -31,8 +31,6 @@ pub fn LineSet.is_empty(self) -> Bool {
   @words[0] | @words[1] | @words[2] | @words[3] == 0  // This takes no branch for each word.
 }
 
-pub fn LineSet.size(self) -> Int { @words.sum(word => word.count_ones()) }
-
 pub fn LineSet.without(self, other: LineSet) -> LineSet {
   claim every line: Line { result.has(line) == (@has(line) and not other.has(line)) }
 
@@ -129,5 +127,4 @@ test "agrees with a plain Set" (steps: List<(Bool, Line)>) {
 
   visited = lines.members().list()
   expect visited == model.keys().sorted() and lines.is_empty() == model.is_empty()
-  expect lines.size() == model.size
 }

@@ -8,6 +8,7 @@ import ./profile { Profile, Profiler, tables_agree }
 import ./program { Program }
 import ./queues { Time }
 import ./requests { Memory }
+import ./roster { Roster }
 import ./totals
 import ./wiring { Core, max_lines }
 
@@ -32,11 +33,12 @@ type Machine {
   network: Network,
   processors: [Processor; max_lines] = [Processor(); max_lines],
   results: [i32?; max_lines] = [none; max_lines],
-  running: LineSet,
+  running: Roster,
   pauses: Pauses = Pauses(),
   instructions: Int = 0,
   first_fault: CoreFault? = none,
 }
+  claim @running.has_no_holes()
   // A core that's waiting for a reply sends nothing more.
   claim every core: Core {
     if @running.has(core) {
@@ -87,9 +89,9 @@ fn Machine.new(design: Design, counts_misses: Bool) -> Machine {
   claim result.network.now == 0 and every core: Core { result.processors[core].position == 0 }
   claim result.pauses.all_wake_after(0)
 
-  var running = LineSet()
+  var running = Roster()
   for core in 0..design.cores {
-    invariant every each: Core { running.has(each) == (each < core) }
+    invariant running.has_no_holes() and every each: Core { running.has(each) == (each < core) }
 
     running.add(u8(core))
   }
@@ -239,7 +241,7 @@ fn Machine.ending(self, last_cycle: Cycles) -> Ending? {
 }
 
 // Returns the cores that a reply reached.
-fn Machine.move_network(edit self) -> LineSet {
+inline fn Machine.move_network(edit self) -> LineSet {
   // A core whose wait ends is given its own reply, and the others are left alone.
   claim every core: Core {
     if (old @network).is_waiting(core) and not @network.is_waiting(core) {
@@ -266,7 +268,7 @@ fn Machine.move_network(edit self) -> LineSet {
 
   for core in answered.members() {
     decreases _rest.measure()
-    invariant every each: Core {
+    invariant @running.has_no_holes() and every each: Core {
       if _rest.holds(each) { answered.has(each) }
     }
 
@@ -288,7 +290,7 @@ fn Machine.move_network(edit self) -> LineSet {
 }
 
 // Returns the cores whose pause has ended.
-fn Machine.wake_cores(edit self) -> LineSet {
+inline fn Machine.wake_cores(edit self) -> LineSet {
   proved require @pauses.all_wake_after(@network.now - 1)
   claim identical(self, Machine { ..old self, running: @running, pauses: @pauses })
   claim @pauses.wakes_at == old @pauses.wakes_at
@@ -302,7 +304,7 @@ fn Machine.wake_cores(edit self) -> LineSet {
 
   woken = @pauses.end(@network.now)
   for core in woken.members() {
-    invariant every each: Core {
+    invariant @running.has_no_holes() and every each: Core {
       if _rest.holds(each) { woken.has(each) }
     }
 
@@ -349,7 +351,13 @@ spec fn Machine.has_left_alone(self, earlier: Machine, core: Core) -> Bool {
     and @pauses.wakes_at[core] == earlier.pauses.wakes_at[core]
 }
 
-fn Machine.step_cores(edit self, code: Program) {
+// What Machine's claims say of a core, while `running` still holds some that have stopped.
+spec fn Machine.is_in_one_state(self, core: Core, is_running: Bool) -> Bool {
+  states = Int(is_running) + Int(@network.is_waiting(core)) + Int(@pauses.cores.has(core))
+  states == 1 or (states == 0 and (@results[core] is not none or @first_fault is not none))
+}
+
+inline fn Machine.step_cores(edit self, code: Program) {
   proved require @is_inside(code)
   claim @is_inside(code) and @network.now == old @network.now
   claim @has_stepped(old self)
@@ -370,33 +378,45 @@ fn Machine.step_cores(edit self, code: Program) {
     last Processor.step(core: asker) returned :sent(given)
   }
 
-  totals.add(edit @instructions, @running.size())
-  for core in @running.members() {
-    invariant @is_inside(code) and @has_stepped(old self)
-    invariant every each: Core {
-      if _rest.holds(each) { @running.has(each) }
-    }
+  totals.add(edit @instructions, @running.size)
 
+  // The cores that go on running are moved to the front, and the others are dropped at the end.
+  var kept = 0
+  for at in 0..copy @running.size {
+    invariant 0 <= kept <= at and @running.size == (old @running).size
+    invariant @running.is_filled(0, kept) and @running.is_filled(at, @running.size)
+    invariant @is_inside(code) and @has_stepped(old self)
+    invariant @first_fault is not none or old @first_fault is none
     invariant every each: Core {
-      if (old @running).has(each) and not _rest.holds(each) {
+      if (old @running).has(each) and (old @running).place_of(each) < at {
         @has_obeyed_pause(old self, code, each)
+          and @running.place_of(each) < at
+          and @is_in_one_state(each, @running.has(each) and @running.place_of(each) < kept)
       } else {
         @has_left_alone(old self, each)
+          and @running.has(each) == (old @running).has(each)
+          and @running.place_of(each) == (old @running).place_of(each)
+          and @network.is_waiting(each) == (old @network).is_waiting(each)
+          and @results[each] == (old @results)[each]
       }
     }
 
+    core = @running.core_at(at)
     match @processors[core].step(code, core, @network.design.cores) {
-      :ran => continue
+      :ran => {
+        @running.move(from: at, to: kept)
+        kept += 1
+      }
       :sent(request) => @network.send(core, request)
       :paused(length) => @pauses.begin(core, @network.now, length)
       :halted(result) => @results[core] = result
-      :faulted(fault) => if @first_fault is none {
+      :faulted(fault) => if @first_fault is not some(other) or core < other.core {
         @first_fault = CoreFault { core, position: @processors[core].position, fault }
       }
     }
-
-    @running.remove(core)
   }
+
+  @running.truncate(kept)
 }
 
 fn Machine.count_replies(self, answered: LineSet, edit profiler: Profiler) {
@@ -455,17 +475,14 @@ fn Machine.count_runs(self, edit profiler: Profiler) {
   proved require every core: Core { @processors[core].position < profiler.by_instruction.size }
   claim profiler.has_counted(old profiler, @network.now, core => @running.has(core))
 
-  for core in @running.members() {
-    invariant every each: Core {
-      if _rest.holds(each) { @running.has(each) }
-    }
-
+  for at in 0..@running.size {
     invariant profiler.has_counted(
       old profiler,
       @network.now,
-      each => @running.has(each) and not _rest.holds(each),
+      each => @running.has(each) and @running.place_of(each) < at,
     )
 
+    core = @running.core_at(at)
     profiler.count_run(core, @processors[core].position, @network.now)
   }
 }

@@ -434,3 +434,18 @@ test "long pauses take their own cycles, however they overlap" (
   expect profiled.run.ending == :all_halted and profiled.run.cycles == halts_in.max()
   expect profiled.profile.idle_cycles == cores * profiled.run.cycles - halts_in.sum()
 }
+
+// Core 1 runs on while core 0 pauses, so it's ahead of it in the list of running cores.
+test "the lowest core's fault is reported, whichever began to run first" {
+  code = Program([
+    Instruction { op: :core, d: 1 },
+    Instruction { op: :jump_if_equal, a: 1, n: 3 },
+    Instruction { op: :jump, n: 4 },
+    Instruction { op: :pause },
+    Instruction { op: :divide },
+    Instruction { op: :halt },
+  ])
+
+  expect check_run(code, design_for(2, 8), 10)
+    == :faulted(CoreFault { core: 0, position: 4, fault: :divided_by_zero })
+}
