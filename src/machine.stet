@@ -385,6 +385,10 @@ inline fn Machine.step_cores(edit self, code: Program) {
   for at in 0..copy @running.size {
     invariant 0 <= kept <= at and @running.size == (old @running).size
     invariant @running.is_filled(0, kept) and @running.is_filled(at, @running.size)
+    invariant every later in at..@running.size {
+      @running.core_at(later) == (old @running).core_at(later)
+    }
+
     invariant @is_inside(code) and @has_stepped(old self)
     invariant @first_fault is not none or old @first_fault is none
     invariant every each: Core {
@@ -402,6 +406,12 @@ inline fn Machine.step_cores(edit self, code: Program) {
     }
 
     core = @running.core_at(at)
+
+    // This is the one core that's visited, and stating that makes the proof much quicker.
+    prove every each: Core {
+      (each == core) == ((old @running).has(each) and (old @running).place_of(each) == at)
+    }
+
     match @processors[core].step(code, core, @network.design.cores) {
       :ran => {
         @running.move(from: at, to: kept)

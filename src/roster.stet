@@ -64,6 +64,14 @@ pub fn Roster.add(edit self, core: Core) {
 // Moves a core to an earlier place, instead of any core that was there.
 pub fn Roster.move(edit self, from: Size, to: Size) {
   require to <= from < @size
+  claim @size == old @size and every core: Core {
+    if core == (old self).core_at(from) {
+      @has(core) and @place_of(core) == to
+    } else {
+      @has(core) == ((old self).has(core) and @place_of(core) != to)
+        and @place_of(core) == (old self).place_of(core)
+    }
+  }
 
   @places = proof_only(@places.with_item_at(@cores[from], to))
   @cores[to] = @cores[from]
