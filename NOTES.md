@@ -10,8 +10,7 @@ None.
    remember the split.
 4. No queue holds more than its size, and a run allocates nothing once it has begun.
 5. Every figure is the one that the machine would have if each cycle were emulated in turn, however
-   the run ends, and no total overflows. The same program and options always give the same
-   report.
+   the run ends, and no total overflows. The same program and options always give the same report.
 6. No program, however damaged, crashes the emulator. It's refused, or its fault is reported.
 7. Every cycle of every core is counted exactly once in a profile's table by instruction, in the row
    for what that core was really doing, however the run ends.
@@ -27,8 +26,8 @@ None.
 - Loads and stores never merge. A program that wants a read to merge adds 0.
 - A request may be joined more than once in one switch, and each merge takes one place in that
   switch's room for splits.
-- A bank takes at most a billion cycles. A stopped run still waits for its banks, so with no limit its
-  totals could outgrow 64 bits at once.
+- A bank takes at most a billion cycles. A stopped run still waits for its banks, so with no limit
+  its totals could outgrow 64 bits at once.
 - `mean queue` covers all of a layer's queues, even those that nothing uses. So one jammed word among
   256 cores shows 0.02 beside a `busiest` of 4.00.
 - Each switch has one room for splits, which its two outputs share.

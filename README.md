@@ -38,8 +38,11 @@ any other is assembled first.
 | `--queue-size` | 4 | The messages that fit in each queue of a switch, 1 to 256 |
 | `--split-room` | 8 | The splits that each switch can remember at once, 0 to 256 |
 | `--memory-cycles` | 2 | How long a bank takes over each request, 1 to a billion |
-| `--max-cycles` | 10^15 | Stops a program that might never halt. Every run stops at cycle 1,000,000,000,000,000, and a higher value means that limit |
+| `--max-cycles` | 10^15 | Stops a program that might never halt |
 | `--words` | 10 | How many words `profile` lists, 1 to 65,536 |
+
+So that its totals stay in range, every run is stopped at cycle 1,000,000,000,000,000 (10^15). A
+higher `--max-cycles` is accepted, and means this limit.
 
 It exits with 1 if the program is malformed, faults or reaches the cycle limit, with 2 for a bad
 option or a file that can't be read, and with 3 if its output can't be written.
@@ -177,9 +180,9 @@ Only tested:
 - Cores that never stop sending can't starve another. In four kinds of jam, on up to 256 cores, no
   request waits longer than fair switches would make it.
 - The counts of cycles and instructions, the delays and the queue lengths are the machine's real
-  ones, even where a run skips the cycles in which nothing happens. Every reply, its cycle and the traffic
-  figures agree with a plain second version of the network, and whole runs of generated programs
-  agree with the same cores on that network.
+  ones, even where a run skips the cycles in which nothing happens. Every reply, its cycle and the
+  traffic figures agree with a plain second version of the network, which skips nothing, and whole
+  runs of generated programs agree with the same cores on that network.
 - Profiling never changes a run, and a profile's totals are those in the run's summary. On generated
   programs that pause, halt, fault and reach the cycle limit, every row's figures agree with a plain
   count of what each core is doing in each cycle.
@@ -190,7 +193,19 @@ Only tested:
 Apart from the proof, a search finds the one-at-a-time order in tests that mix loads, stores and
 additions on up to 256 cores.
 
-With 256 cores, a run takes about a second for every 150 million instructions, or for every 2 million
-requests to one jammed word. A profile takes up to twice as long. A stretch in which no core runs
-an instruction and no message moves takes next to no time, however long it is. Its cycles still count
-in every figure.
+## Speed
+A stretch in which no core runs an instruction and no message moves takes next to no time, however
+long it is. Its cycles still count in every figure. So the counter example on 256 cores takes a tenth
+of a second, even with banks of a billion cycles.
+
+| With 256 cores, a run takes about a second for every | |
+|-|-|
+| 150 million instructions | with no pauses |
+| 100 million instructions | if a third of them are pauses, and the cores are in step |
+| 45 million instructions | the same, if each core has its own length of pause |
+| 25 million instructions | the same, if those pauses are around 60,000 cycles |
+| 1.5 million requests | to one jammed word |
+| 400,000 requests | the same, with very slow banks |
+| 30,000 requests | if all 256 of those banks are at work, out of step |
+
+A profile takes up to twice as long.
