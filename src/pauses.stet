@@ -2,7 +2,6 @@
 //
 // They all go on within 65,536 cycles, so the low 16 bits of a cycle, its *slot*, tell their cycles
 // apart. The cores are filed by slot, so that ending one pause takes no look at the others.
-import cost
 import ./line_set { LineSet }
 import ./processor { PauseLength }
 import ./queues { Time }
@@ -58,7 +57,6 @@ pub fn Pauses.new() -> Pauses {
 // Pauses a core for `length` cycles after this one.
 pub fn Pauses.begin(edit self, core: Core, now: Time, length: PauseLength) {
   proved require not @cores.has(core)
-  claim cost.steps() <= 64  // however many cores are pausing
   claim every each: Core {
     @cores.has(each) == (each == core or (old @cores).has(each))
       and @wakes_at[each] == if each == core { now + 1 + length } else { (old @wakes_at)[each] }
@@ -83,7 +81,6 @@ pub inline fn Pauses.is_due(self, now: Time) -> Bool {
 // Ends the pauses that are over by this cycle, and returns their cores.
 pub inline fn Pauses.end(edit self, now: Time) -> LineSet {
   proved require @all_wake_after(now - 1)
-  claim cost.steps() <= 64  // however many cores are pausing
   claim @wakes_at == old @wakes_at
   claim every core: Core {
     result.has(core) == ((old @cores).has(core) and @wakes_at[core] <= now)

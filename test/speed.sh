@@ -109,15 +109,16 @@ milliseconds() {
   echo $((($(date +%s%N) - start) / 1000000))
 }
 
-# A busy machine can upset one timing, so this has three tries.
+# Compares the command $1 on the programs $2 and $3. A busy machine can upset one timing, so this has
+# three tries.
 keeps_up() {
   for _ in 1 2 3; do
-    in_step=$(milliseconds $1 in_step.asm)
-    out_of_step=$(milliseconds $1 $2)
-    if [ $out_of_step -le $((6 * in_step)) ]; then return; fi
+    baseline=$(milliseconds $1 $3)
+    taken=$(milliseconds $1 $2)
+    if [ $taken -le $((6 * baseline)) ]; then return; fi
   done
 
-  echo "$1 $2 took $out_of_step ms, against $in_step ms in step"
+  echo "$1 $2 took $taken ms, against $baseline ms for $3"
   exit 1
 }
 
@@ -125,6 +126,12 @@ pausing '' 383 30000 > in_step.asm
 pausing '' r1+128 30000 > own_lengths.asm
 pausing 'pause r1' 253 30000 > a_cycle_apart.asm
 for command in run profile; do
-  keeps_up $command own_lengths.asm
-  keeps_up $command a_cycle_apart.asm
+  keeps_up $command own_lengths.asm in_step.asm
+  keeps_up $command a_cycle_apart.asm in_step.asm
+done
+
+# Nor does it matter how long the pauses are, or how far apart they end.
+for spacing in 3 16 64 255 256; do
+  pausing "mul r1, r1, $spacing" r1+255 20000 > spaced.asm
+  keeps_up run spaced.asm in_step.asm
 done
