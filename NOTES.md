@@ -1,8 +1,5 @@
 # Notes
 
-## Open questions
-None.
-
 ## Rules that must always hold
 1. Merged additions return values that some one-at-a-time order would have produced.
 2. Every request gets exactly one reply, at the core that sent it, however busy the others are.
@@ -21,42 +18,40 @@ None.
 10. `assemble --out` never replaces a file of text.
 
 ## Other rules
-- A core has at most one request in flight. That makes memory sequentially consistent, and bounds
-  every buffer by the number of cores.
-- Loads and stores never merge. A program that wants a read to merge adds 0.
-- A request may be joined more than once in one switch, and each merge takes one place in that
-  switch's room for splits.
-- A bank takes at most a billion cycles. A stopped run still waits for its banks, so with no limit
-  its totals could outgrow 64 bits at once.
-- `mean queue` covers all of a layer's queues, even those that nothing uses. So one jammed word among
-  256 cores shows 0.02 beside a `busiest` of 4.00.
-- Each switch has one room for splits, which its two outputs share.
+### The network
 - An addition merges with the match that's nearest the front of the queue, even if the queue is full.
   A request that a bank has begun to serve can't be joined.
+- A switch's two outputs share its room for splits. Each merge takes one place there, and a request
+  may be joined more than once in one switch.
 - A switch can pass a message from each input in one cycle. One input goes first until it has passed
   one, and then the other does. The lower line starts.
 - A switch splits off as many replies in a cycle as its queues have room for, latest joiner first.
 - A bank starts its next request only once its last reply has left.
-- A fault stops every core at the end of that cycle, and the lowest faulting core is reported.
-- After a fault or the cycle limit, the requests in flight are still answered, and those cycles
-  count, so the report can show more cycles than the limit. The report is printed, with no speedup.
-- A fault or the cycle limit cuts a pause short, and the run doesn't wait for it. In a profile, its
-  row has its cycles up to the one in which the cores stopped, and any later ones are `idle`.
+
+### Faults and the cycle limit
+- A fault or the cycle limit stops every core at the end of that cycle, even one that's pausing. The
+  requests in flight are still answered, and those cycles count, so a run can have more cycles than
+  its limit. The report is printed, with no speedup.
+- The fault that's reported is the lowest faulting core's. It names a line of assembly, from 1, or an
+  instruction in a byte program, from 0.
 - A pause's x wraps to 32 bits, as any x does, before it's checked. One that's out of range still
   assembles, since it's only a fault if it runs.
-- For `run` and `profile`, input that has a 0 byte is a byte program. Any other is assembly text,
-  even if it's empty, and a mistake in it is reported as `assemble` reports it.
-- A fault names its line of assembly, from 1, or its instruction in a byte program, from 0.
-- In a profile, an instruction that faults has run and costs a cycle, but makes no request. The cycle
-  in which a reply arrives belongs to the core's next instruction, or to `idle` in a stopped run.
+
+### The profile
+- An instruction that faults has run and costs a cycle, but makes no request. A pause that's cut
+  short has its cycles up to the one in which the cores stopped. The cycle in which a reply arrives
+  belongs to the core's next instruction, or to `idle` in a stopped run.
 - A request that merges keeps its own delay, in its own row. A miss is charged only to the addition
   that enters the queue, and not to those that have joined it. Waiting to enter isn't a miss.
-- Each of a profile's shares is rounded by itself, so they needn't add up to 100.00%. Its counts
-  have commas, and the numbers of its lines, instructions and words don't.
-- A profile shows a line of assembly with its label, without its comment, and with each stretch of
-  spaces and tabs as one space. Any other control character inside it is shown as U+FFFD.
-- In assembly, a number may be from -2^31 to 2^32 - 1, and a constant can only use names above it.
-- `assemble` leaves its output file alone if it finds a mistake. It refuses an output before it looks
-  for mistakes, and refuses an `--out` that it can't read even if that's empty.
-- It looks for text in `--out` again just before it saves. It takes no lock, so it can miss text that
-  another program writes during the save.
+- Each share is rounded by itself, so they needn't add up to 100.00%. Counts have commas, and the
+  numbers of lines, instructions and words don't.
+- A line of assembly is shown with its label, without its comment, and with each stretch of spaces
+  and tabs as one space. Any other control character inside it is shown as U+FFFD.
+
+### Assembly
+- A number may be from -2^31 to 2^32 - 1, and a constant can only use names above it.
+- `run` and `profile` report a mistake as `assemble` does, and empty input is such a mistake.
+- `assemble` refuses an output before it looks for mistakes, and writes nothing if it finds one. It
+  refuses an `--out` that it can't read even if that's empty.
+- `assemble` looks for text in `--out` again just before it saves. It takes no lock, so it can miss
+  text that another program writes during the save.
