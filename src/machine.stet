@@ -1,5 +1,7 @@
 // The whole machine. In each cycle the network moves, and then each core that isn't pausing or
 // waiting for a reply runs one instruction.
+part proofs/machine
+
 import ./line_set { LineSet }
 import ./network { Cycles, Design, Network, Traffic }
 import ./pauses { Pauses }
@@ -58,31 +60,6 @@ type Machine {
       or @pauses.cores.has(u8(core))
       or @results[core] is not none
   }
-
-spec fn Machine.is_inside(self, code: Program) -> Bool {
-  every core: Core { @processors[core].position < code.instructions.size }
-}
-
-// Whether a profiler has counted a waiting core's cycles up to the one in which it sent its
-// request, and no core's beyond this one.
-spec fn Machine.is_watched_by(self, profiler: Profiler) -> Bool {
-  profiler.cores.size == @network.design.cores and every core: Core {
-    if core < profiler.cores.size {
-      profiler.cores[core].counted <= @network.now
-        and (not @network.is_waiting(core)
-          or profiler.cores[core].counted == @network.sent_in(core))
-    }
-  }
-}
-
-// Whether it has counted the cycles of each core that's running up to this one.
-spec fn Machine.is_counted_to(self, profiler: Profiler, cycle: Int) -> Bool {
-  every core: Core {
-    if @running.has(core) {
-      core < profiler.cores.size and profiler.cores[core].counted == cycle
-    }
-  }
-}
 
 fn Machine.new(design: Design, counts_misses: Bool) -> Machine {
   claim result.network.design == design and every core: Core { not result.network.is_waiting(core) }
@@ -319,19 +296,6 @@ inline fn Machine.wake_cores(edit self) -> LineSet {
   woken
 }
 
-// No core has begun to run, and one that has begun to wait sent its request in this cycle.
-spec fn Machine.has_stepped(self, earlier: Machine) -> Bool {
-  every core: Core {
-    if earlier.running.has(core) {
-      not @network.is_waiting(core) or @network.sent_in(core) == @network.now
-    } else {
-      not @running.has(core)
-        and @network.is_waiting(core) == earlier.network.is_waiting(core)
-        and @network.sent_in(core) == earlier.network.sent_in(core)
-    }
-  }
-}
-
 // Whether a core that was at `pause x` will go on after x more cycles, with its registers as they
 // were. Any other core isn't pausing.
 spec fn Machine.has_obeyed_pause(self, earlier: Machine, code: Program, core: Core) -> Bool {
@@ -349,12 +313,6 @@ spec fn Machine.has_left_alone(self, earlier: Machine, core: Core) -> Bool {
   @processors[core] == earlier.processors[core]
     and @pauses.cores.has(core) == earlier.pauses.cores.has(core)
     and @pauses.wakes_at[core] == earlier.pauses.wakes_at[core]
-}
-
-// What Machine's claims say of a core, while `running` still holds some that have stopped.
-spec fn Machine.is_in_one_state(self, core: Core, is_running: Bool) -> Bool {
-  states = Int(is_running) + Int(@network.is_waiting(core)) + Int(@pauses.cores.has(core))
-  states == 1 or (states == 0 and (@results[core] is not none or @first_fault is not none))
 }
 
 inline fn Machine.step_cores(edit self, code: Program) {
