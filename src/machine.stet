@@ -8,7 +8,6 @@ import ./pauses { Pauses }
 import ./processor { Fault, Processor }
 import ./profile { Profile, Profiler, tables_agree }
 import ./program { Program }
-import ./queues { Time }
 import ./requests { Memory }
 import ./roster { Roster }
 import ./totals
@@ -167,18 +166,15 @@ fn Machine.run(edit self, code: Program, max_cycles: Cycles?, edit profiler: Pro
     answered = @move_network()
     if @pauses.is_due(@network.now) {
       woken = @wake_cores()
-      if edit profiler is some(watcher) { count_pauses(woken, @network.now - 1, edit watcher) }
+      profiler?.count_pauses(woken, last: @network.now - 1)
     }
 
-    if edit profiler is some(watcher) {
-      @count_replies(answered, edit watcher)
-      @count_runs(edit watcher)
-    }
-
+    profiler?.count_replies(answered, @network)
+    profiler?.count_runs(@running, @processors, @network.now)
     @step_cores(code)
     if @ending(last_cycle) is some(ending) {
       // A pause that's cut short is counted up to here. After that, its core is idle.
-      if edit profiler is some(watcher) { count_pauses(@pauses.cores, @network.now, edit watcher) }
+      profiler?.count_pauses(@pauses.cores, last: @network.now)
       @drain(edit profiler)
       return ending
     }
@@ -205,7 +201,7 @@ fn Machine.drain(edit self, edit profiler: Profiler?) {
     invariant if profiler is some(watcher) { @is_watched_by(watcher) }
 
     answered = @move_network()
-    if edit profiler is some(watcher) { @count_replies(answered, edit watcher) }
+    profiler?.count_replies(answered, @network)
     @network.skip_still_cycles()
   }
 }
@@ -385,72 +381,4 @@ inline fn Machine.step_cores(edit self, code: Program) {
   }
 
   @running.truncate(kept)
-}
-
-fn Machine.count_replies(self, answered: LineSet, edit profiler: Profiler) {
-  proved require every core: Core {
-    if answered.has(core) {
-      core < profiler.cores.size
-        and profiler.cores[core].counted == @network.sent_in(core) < @network.now
-    }
-  }
-
-  claim profiler.has_counted(old profiler, @network.now - 1, core => answered.has(core))
-
-  for core in answered.members() {
-    decreases _rest.measure()
-    invariant every each: Core {
-      if _rest.holds(each) { answered.has(each) }
-    }
-
-    invariant profiler.has_counted(
-      old profiler,
-      @network.now - 1,
-      each => answered.has(each) and not _rest.holds(each),
-    )
-
-    profiler.count_reply(core, @network.trip(core), @network.now)
-  }
-}
-
-fn count_pauses(cores: LineSet, last: Time, edit profiler: Profiler) {
-  proved require every core: Core {
-    if cores.has(core) {
-      core < profiler.cores.size and profiler.cores[core].counted <= last
-    }
-  }
-
-  claim profiler.has_counted(old profiler, last, core => cores.has(core))
-
-  for core in cores.members() {
-    invariant every each: Core {
-      if _rest.holds(each) { cores.has(each) }
-    }
-
-    invariant profiler.has_counted(
-      old profiler,
-      last,
-      each => cores.has(each) and not _rest.holds(each),
-    )
-
-    profiler.count_pause(core, last)
-  }
-}
-
-// Counts the instructions that the cores are about to run.
-fn Machine.count_runs(self, edit profiler: Profiler) {
-  proved require @is_counted_to(profiler, @network.now - 1)
-  proved require every core: Core { @processors[core].position < profiler.by_instruction.size }
-  claim profiler.has_counted(old profiler, @network.now, core => @running.has(core))
-
-  for at in 0..@running.size {
-    invariant profiler.has_counted(
-      old profiler,
-      @network.now,
-      each => @running.has(each) and @running.place_of(each) < at,
-    )
-
-    core = @running.core_at(at)
-    profiler.count_run(core, @processors[core].position, @network.now)
-  }
 }

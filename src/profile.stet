@@ -1,9 +1,12 @@
 // Counts where a run's cycles go, by instruction and by word. It only watches the machine.
-import ./network { Trip }
+import ./line_set { LineSet }
+import ./network { Network, Trip }
+import ./processor { Processor }
 import ./queues { Time }
 import ./requests { memory_words }
+import ./roster { Roster }
 import ./totals
-import ./wiring { Core, CoreCount }
+import ./wiring { Core, CoreCount, max_lines }
 
 // The figures for some requests. `cycles` adds up their delays.
 pub data Tally {
@@ -103,8 +106,29 @@ pub fn Profiler.new(instructions: Size, cores: CoreCount) -> Profiler {
   }
 }
 
-// Counts the cycle in which a core runs an instruction.
-pub fn Profiler.count_run(edit self, core: Core, position: Size, now: Time) {
+// Counts this cycle for each core that's about to run an instruction in it.
+pub fn Profiler.count_runs(
+  edit self,
+  running: Roster,
+  processors: [Processor; max_lines],
+  now: Time,
+) {
+  proved require running.has_no_holes() and every core: Core {
+    if running.has(core) { core < @cores.size and @cores[core].counted == now - 1 }
+  }
+
+  proved require every core: Core { processors[core].position < @by_instruction.size }
+  claim @has_counted(old self, now, core => running.has(core))
+
+  for at in 0..running.size {
+    invariant @has_counted(old self, now, each => running.has(each) and running.place_of(each) < at)
+
+    core = running.core_at(at)
+    @count_run(core, processors[core].position, now)
+  }
+}
+
+fn Profiler.count_run(edit self, core: Core, position: Size, now: Time) {
   require core < @cores.size, position < @by_instruction.size
   proved require @cores[core].counted == now - 1  // No cycle is skipped, or counted again.
   claim @cores == (old @cores).with_item_at(core, Progress { position, counted: now })
@@ -115,9 +139,34 @@ pub fn Profiler.count_run(edit self, core: Core, position: Size, now: Time) {
   totals.add(edit @by_instruction[position].cycles, 1)
 }
 
-// Counts the cycles that a core spent waiting, after the one in which it sent its request and
-// before this one, in which the reply came.
-pub fn Profiler.count_reply(edit self, core: Core, trip: Trip, now: Time) {
+// Counts the cycles that each of these cores spent waiting, after the one in which it sent its
+// request and before this one, in which the reply came.
+pub fn Profiler.count_replies(edit self, answered: LineSet, network: Network) {
+  proved require every core: Core {
+    if answered.has(core) {
+      core < @cores.size and @cores[core].counted == network.sent_in(core) < network.now
+    }
+  }
+
+  claim @has_counted(old self, network.now - 1, core => answered.has(core))
+
+  for core in answered.members() {
+    decreases _rest.measure()
+    invariant every each: Core {
+      if _rest.holds(each) { answered.has(each) }
+    }
+
+    invariant @has_counted(
+      old self,
+      network.now - 1,
+      each => answered.has(each) and not _rest.holds(each),
+    )
+
+    @count_reply(core, network.trip(core), network.now)
+  }
+}
+
+fn Profiler.count_reply(edit self, core: Core, trip: Trip, now: Time) {
   require core < @cores.size, 1 <= trip.delay <= now
   proved require @cores[core].counted == now - trip.delay  // No cycle is skipped, or counted again.
   claim @cores
@@ -131,9 +180,27 @@ pub fn Profiler.count_reply(edit self, core: Core, trip: Trip, now: Time) {
   @by_word[trip.address].add(Tally.of(trip))
 }
 
-// Counts the cycles that a core spent pausing, after the one in which it ran its pause and up to
-// `last`.
-pub fn Profiler.count_pause(edit self, core: Core, last: Time) {
+// Counts the cycles that each of these cores spent pausing, after the one in which it ran its pause
+// and up to `last`.
+pub fn Profiler.count_pauses(edit self, pausing: LineSet, last: Time) {
+  proved require every core: Core {
+    if pausing.has(core) { core < @cores.size and @cores[core].counted <= last }
+  }
+
+  claim @has_counted(old self, last, core => pausing.has(core))
+
+  for core in pausing.members() {
+    invariant every each: Core {
+      if _rest.holds(each) { pausing.has(each) }
+    }
+
+    invariant @has_counted(old self, last, each => pausing.has(each) and not _rest.holds(each))
+
+    @count_pause(core, last)
+  }
+}
+
+fn Profiler.count_pause(edit self, core: Core, last: Time) {
   require core < @cores.size
   proved require @cores[core].counted <= last  // No cycle is counted again.
   claim @cores == (old @cores).with_item_at(core, Progress { ..(old @cores)[core], counted: last })
