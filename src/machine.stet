@@ -78,8 +78,9 @@ fn Machine.new(design: Design, counts_misses: Bool) -> Machine {
 pub fn run(code: Program, design: Design, max_cycles: Cycles?) -> Run uses nothing {
   claim never panics except [totals.too_large]
 
-  var profiler: Profiler? = none
-  run_with(edit profiler, code, design, max_cycles)
+  var machine = Machine(design, counts_misses: false), profiler: Profiler? = none
+  ending = machine.run(code, max_cycles, edit profiler)
+  machine.into_run(ending)
 }
 
 // Makes the same run, and counts where its cycles go.
@@ -92,51 +93,30 @@ pub fn profile(code: Program, design: Design, max_cycles: Cycles?) -> ProfiledRu
   claim tables_agree(result.profile.by_instruction, result.profile.by_word)
   claim result.profile.by_instruction.size == code.instructions.size
 
+  var machine = Machine(design, counts_misses: true)
   var profiler: Profiler? = Profiler(code.instructions.size, design.cores)
-  done = run_with(edit profiler, code, design, max_cycles)
-  profile = (take profiler else never).finish(done.cycles)
-  ProfiledRun { run: done, profile }
+  ending = machine.run(code, max_cycles, edit profiler)
+  profile = (take profiler else never).finish(machine.network.now)
+  ProfiledRun { run: machine.into_run(ending), profile }
 }
 
-fn run_with(edit profiler: Profiler?, code: Program, design: Design, max_cycles: Cycles?) -> Run {
-  proved require if profiler is some(watcher) {
-    watcher.by_instruction.size == code.instructions.size
-      and watcher.cores.size == design.cores
-      and every core in watcher.cores { core.counted == 0 }
-  }
-
-  claim (profiler is none) == (old profiler is none)
-  claim if profiler is some(watcher) {
-    watcher.by_instruction.size == code.instructions.size
-      and watcher.cores.size == design.cores
-      and every core in watcher.cores { core.counted <= result.cycles }
-  }
-
-  var machine = Machine(design, counts_misses: profiler is not none)
-  ending = machine.run(code, max_cycles, edit profiler)
+fn Machine.into_run(take self, ending: Ending) -> Run {
   Run {
     ending,
-    cycles: machine.network.now,
-    instructions: machine.instructions,
-    results: copy machine.results[..design.cores],
-    traffic: machine.network.traffic(),
-    memory: (take machine.network).into_memory(),
+    cycles: @network.now,
+    instructions: @instructions,
+    results: copy @results[..@network.design.cores],
+    traffic: @network.traffic(),
+    memory: (take @network).into_memory(),
   }
 }
 
 fn Machine.run(edit self, code: Program, max_cycles: Cycles?, edit profiler: Profiler?) -> Ending {
   proved require @is_inside(code), @network.now == 0, @pauses.all_wake_after(0)
-  proved require if profiler is some(watcher) {
-    watcher.by_instruction.size == code.instructions.size
-      and @is_watched_by(watcher)
-      and @is_counted_to(watcher, 0)
-  }
-
+  proved require @is_counted_up_to_now(profiler, code)
   claim never allocates
-  claim @network.design == old @network.design and (profiler is none) == (old profiler is none)
-  claim if profiler is some(watcher) {
-    watcher.by_instruction.size == code.instructions.size and @is_watched_by(watcher)
-  }
+  claim @network.design == old @network.design
+  claim @is_watched_by(profiler) and has_same_rows(profiler, old profiler)
 
   // However the run ends, no request is left in flight.
   claim @network.is_idle()
@@ -157,11 +137,7 @@ fn Machine.run(edit self, code: Program, max_cycles: Cycles?, edit profiler: Pro
   last_cycle = min(max_cycles else cycle_limit, cycle_limit)
   loop {
     invariant @network.now < last_cycle and @pauses.all_wake_after(@network.now)
-    invariant if profiler is some(watcher) {
-      watcher.by_instruction.size == code.instructions.size
-        and @is_watched_by(watcher)
-        and @is_counted_to(watcher, @network.now)
-    }
+    invariant @is_counted_up_to_now(profiler, code)
 
     answered = @move_network()
     if @pauses.is_due(@network.now) {
@@ -189,16 +165,15 @@ fn Machine.run(edit self, code: Program, max_cycles: Cycles?, edit profiler: Pro
 // Once the cores have stopped, every request that's still in flight is answered. Each iteration
 // moves a request or brings a bank to the end of its work, so slow banks don't make this slow.
 fn Machine.drain(edit self, edit profiler: Profiler?) {
-  proved require if profiler is some(watcher) { @is_watched_by(watcher) }
-  claim profiler?.by_instruction.size == (old profiler)?.by_instruction.size
-  claim if profiler is some(watcher) { @is_watched_by(watcher) }
+  proved require @is_watched_by(profiler)
+  claim @is_watched_by(profiler) and has_same_rows(profiler, old profiler)
   claim @network.is_idle()
   claim terminates
   claim @network.design == old @network.design
 
   while not @network.is_idle() {
     decreases (@network.moves_left(), @network.banks_busy_in(@network.now + 1))
-    invariant if profiler is some(watcher) { @is_watched_by(watcher) }
+    invariant @is_watched_by(profiler)
 
     answered = @move_network()
     profiler?.count_replies(answered, @network)

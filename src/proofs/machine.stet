@@ -5,25 +5,34 @@ spec fn Machine.is_inside(self, code: Program) -> Bool {
   every core: Core { @processors[core].position < code.instructions.size }
 }
 
-// Whether a profiler has counted a waiting core's cycles up to the one in which it sent its
-// request, and no core's beyond this one.
-spec fn Machine.is_watched_by(self, profiler: Profiler) -> Bool {
-  profiler.cores.size == @network.design.cores and every core: Core {
-    if core < profiler.cores.size {
-      profiler.cores[core].counted <= @network.now
-        and (not @network.is_waiting(core)
-          or profiler.cores[core].counted == @network.sent_in(core))
+// Whether the profiler, if there is one, has counted a waiting core's cycles up to the one in which
+// it sent its request, and no core's beyond this one.
+spec fn Machine.is_watched_by(self, profiler: Profiler?) -> Bool {
+  cores = profiler?.cores else return true
+  cores.size == @network.design.cores and every core: Core {
+    if core < cores.size {
+      cores[core].counted <= @network.now
+        and (not @network.is_waiting(core) or cores[core].counted == @network.sent_in(core))
     }
   }
 }
 
-// Whether it has counted the cycles of each core that's running up to this one.
-spec fn Machine.is_counted_to(self, profiler: Profiler, cycle: Int) -> Bool {
-  every core: Core {
-    if @running.has(core) {
-      core < profiler.cores.size and profiler.cores[core].counted == cycle
+// Whether it also has a row for each instruction, and has counted the cycles of each core that's
+// running up to this one.
+spec fn Machine.is_counted_up_to_now(self, profiler: Profiler?, code: Program) -> Bool {
+  books = profiler else return true
+  @is_watched_by(profiler)
+    and books.by_instruction.size == code.instructions.size
+    and every core: Core {
+      if @running.has(core) {
+        core < books.cores.size and books.cores[core].counted == @network.now
+      }
     }
-  }
+}
+
+// Whether both profilers have the same number of rows, or there's neither.
+spec fn has_same_rows(profiler: Profiler?, earlier: Profiler?) -> Bool {
+  profiler?.by_instruction.size == earlier?.by_instruction.size
 }
 
 // No core has begun to run, and one that has begun to wait sent its request in this cycle.
