@@ -9,7 +9,7 @@ import ./processor { Fault, Processor }
 import ./profile { Profile, Profiler, tables_agree }
 import ./program { Program }
 import ./requests { Memory }
-import ./roster { Roster }
+import ./roster { Roster, Sweep }
 import ./totals
 import ./wiring { Core, max_lines }
 
@@ -39,7 +39,6 @@ type Machine {
   instructions: Int = 0,
   first_fault: CoreFault? = none,
 }
-  claim @running.has_no_holes()
   // A core that's waiting for a reply sends nothing more.
   claim every core: Core {
     if @running.has(core) {
@@ -67,7 +66,7 @@ fn Machine.new(design: Design, counts_misses: Bool) -> Machine {
 
   var running = Roster()
   for core in 0..design.cores {
-    invariant running.has_no_holes() and every each: Core { running.has(each) == (each < core) }
+    invariant every each: Core { running.has(each) == (each < core) }
 
     running.add(u8(core))
   }
@@ -145,8 +144,11 @@ fn Machine.run(edit self, code: Program, max_cycles: Cycles?, edit profiler: Pro
       profiler?.count_pauses(woken, last: @network.now - 1)
     }
 
-    profiler?.count_replies(answered, @network)
-    profiler?.count_runs(@running, @processors, @network.now)
+    if edit profiler is some(books) {
+      books.count_replies(answered, @network)
+      books.count_runs(@running, @processors, @network.now)
+    }
+
     @step_cores(code)
     if @ending(last_cycle) is some(ending) {
       // A pause that's cut short is counted up to here. After that, its core is idle.
@@ -216,7 +218,7 @@ inline fn Machine.move_network(edit self) -> LineSet {
 
   for core in answered.members() {
     decreases _rest.measure()
-    invariant @running.has_no_holes() and every each: Core {
+    invariant every each: Core {
       if _rest.holds(each) { answered.has(each) }
     }
 
@@ -252,7 +254,7 @@ inline fn Machine.wake_cores(edit self) -> LineSet {
 
   woken = @pauses.end(@network.now)
   for core in woken.members() {
-    invariant @running.has_no_holes() and every each: Core {
+    invariant every each: Core {
       if _rest.holds(each) { woken.has(each) }
     }
 
@@ -309,43 +311,21 @@ inline fn Machine.step_cores(edit self, code: Program) {
 
   totals.add(edit @instructions, @running.size)
 
-  // The cores that go on running are moved to the front, and the others are dropped at the end.
-  var kept = 0
-  for at in 0..copy @running.size {
-    invariant 0 <= kept <= at and @running.size == (old @running).size
-    invariant @running.is_filled(0, kept) and @running.is_filled(at, @running.size)
-    invariant every later in at..@running.size {
-      @running.core_at(later) == (old @running).core_at(later)
-    }
-
+  var sweep = @running.start_sweep()
+  for place in 0..copy sweep.count {
+    invariant @running.has_swept_to(place, sweep, old @running)
     invariant @is_inside(code) and @has_stepped(old self)
-    invariant @first_fault is not none or old @first_fault is none
-    invariant every each: Core {
-      if (old @running).has(each) and (old @running).place_of(each) < at {
-        @has_obeyed_pause(old self, code, each)
-          and @running.place_of(each) < at
-          and @is_in_one_state(each, @running.has(each) and @running.place_of(each) < kept)
-      } else {
-        @has_left_alone(old self, each)
-          and @running.has(each) == (old @running).has(each)
-          and @running.place_of(each) == (old @running).place_of(each)
-          and @network.is_waiting(each) == (old @network).is_waiting(each)
-          and @results[each] == (old @results)[each]
-      }
-    }
+    invariant @has_stepped_to(place, sweep, old self, code)
 
-    core = @running.core_at(at)
+    core = @running.visit(place)
 
     // This is the one core that's visited, and stating that makes the proof much quicker.
     prove every each: Core {
-      (each == core) == ((old @running).has(each) and (old @running).place_of(each) == at)
+      (each == core) == ((old @running).has(each) and (old @running).place_of(each) == place)
     }
 
     match @processors[core].step(code, core, @network.design.cores) {
-      :ran => {
-        @running.move(from: at, to: kept)
-        kept += 1
-      }
+      :ran => @running.keep(place, edit sweep)
       :sent(request) => @network.send(core, request)
       :paused(length) => @pauses.begin(core, @network.now, length)
       :halted(result) => @results[core] = result
@@ -355,5 +335,5 @@ inline fn Machine.step_cores(edit self, code: Program) {
     }
   }
 
-  @running.truncate(kept)
+  @running.end_sweep(sweep)
 }

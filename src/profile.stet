@@ -113,7 +113,7 @@ pub fn Profiler.count_runs(
   processors: [Processor; max_lines],
   now: Time,
 ) {
-  proved require running.has_no_holes() and every core: Core {
+  proved require every core: Core {
     if running.has(core) { core < @cores.size and @cores[core].counted == now - 1 }
   }
 
@@ -149,6 +149,8 @@ pub fn Profiler.count_replies(edit self, answered: LineSet, network: Network) {
   }
 
   claim @has_counted(old self, network.now - 1, core => answered.has(core))
+
+  if answered.is_empty() { return }  // This is quicker than a loop over no cores.
 
   for core in answered.members() {
     decreases _rest.measure()

@@ -15,21 +15,18 @@ pub type Roster {
   places: ProofOnly<List<Size>> = proof_only(range_list(0, max_lines).map(_ => 0)),  // by core
 }
   claim @places.size == max_lines
+  claim @are_distinct(@size)
+
+// Whether each of the first few places has a different core.
+spec fn Roster.are_distinct(self, count: Count) -> Bool {
+  every at in 0..count { @places[@cores[at]] == at }
+}
 
 pub spec fn Roster.place_of(self, core: Core) -> Int { @places[core] }
 
 pub spec fn Roster.has(self, core: Core) -> Bool {
   @places[core] < @size and @cores[@places[core]] == core
 }
-
-// Whether each of these places has a core of its own, and isn't a hole that `move` has left.
-pub spec fn Roster.is_filled(self, from: Int, to: Int) -> Bool {
-  every at in 0..@size {
-    if from <= at < to { @places[@cores[at]] == at }
-  }
-}
-
-pub spec fn Roster.has_no_holes(self) -> Bool { @is_filled(0, @size) }
 
 pub fn Roster.new() -> Roster {
   claim result.size == 0
@@ -38,7 +35,6 @@ pub fn Roster.new() -> Roster {
 }
 
 pub fn Roster.is_empty(self) -> Bool {
-  proved require @has_no_holes()
   claim result == every core: Core { not @has(core) }
 
   @size == 0
@@ -51,8 +47,7 @@ pub fn Roster.core_at(self, at: Size) -> Core {
 }
 
 pub fn Roster.add(edit self, core: Core) {
-  proved require @has_no_holes() and not @has(core)
-  claim @has_no_holes()
+  proved require not @has(core)
   claim every each: Core { @has(each) == (each == core or (old self).has(each)) }
 
   proof pigeonhole_in_range(@cores[..@size] + [Int(core)], each => each, 0, max_lines)
@@ -61,24 +56,43 @@ pub fn Roster.add(edit self, core: Core) {
   @size += 1
 }
 
-// Moves a core to an earlier place, instead of any core that was there.
-pub fn Roster.move(edit self, from: Size, to: Size) {
-  require to <= from < @size
-  claim @size == old @size and every core: Core {
-    if core == (old self).core_at(from) {
-      @has(core) and @place_of(core) == to
-    } else {
-      @has(core) == ((old self).has(core) and @place_of(core) != to)
-        and @place_of(core) == (old self).place_of(core)
-    }
-  }
+// A pass through a roster, which drops each core that it isn't told to keep. The roster is empty
+// until the pass ends. A `retain` with a closure would be neater, but it slows every cycle.
+pub type Sweep { pub readonly count: Count, kept: Count = 0 }
 
-  @places = proof_only(@places.with_item_at(@cores[from], to))
-  @cores[to] = @cores[from]
+pub inline fn Roster.start_sweep(edit self) -> Sweep { Sweep { count: replace(edit @size, 0) } }
+
+// Returns the core that was at this place when the sweep began. Visit the places in order.
+pub inline fn Roster.visit(self, place: Size) -> Core {
+  require place < max_lines
+
+  u8(@cores[place])
 }
 
-pub fn Roster.truncate(edit self, size: Size) {
-  require size <= @size
+pub inline fn Roster.keep(edit self, place: Size, edit sweep: Sweep) {
+  require sweep.kept <= place < max_lines
+  proved require @size == 0
 
-  @size = size
+  @places = proof_only(@places.with_item_at(@cores[place], sweep.kept))
+  @cores[sweep.kept] = @cores[place]
+  sweep.kept += 1
+}
+
+pub inline fn Roster.end_sweep(edit self, sweep: Sweep) {
+  proved require @are_distinct(sweep.kept)
+
+  @size = sweep.kept
+}
+
+pub spec fn Roster.has_kept(self, sweep: Sweep, core: Core) -> Bool {
+  @places[core] < sweep.kept and @cores[@places[core]] == core
+}
+
+// The cores that are kept move to the front, so they never overwrite one that's yet to be visited.
+pub spec fn Roster.has_swept_to(self, place: Int, sweep: Sweep, earlier: Roster) -> Bool {
+  @size == 0
+    and sweep.kept <= place
+    and sweep.count == earlier.size
+    and @are_distinct(sweep.kept)
+    and every at in 0..sweep.count { at < place or @cores[at] == earlier.cores[at] }
 }

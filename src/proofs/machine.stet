@@ -48,7 +48,29 @@ spec fn Machine.has_stepped(self, earlier: Machine) -> Bool {
   }
 }
 
-// What Machine's claims say of a core, while `running` still holds some that have stopped.
+// Whether each core that was running before this place in the roster has run an instruction, and
+// all the other cores are as they were.
+spec fn Machine.has_stepped_to(
+  self,
+  place: Int,
+  sweep: Sweep,
+  earlier: Machine,
+  code: Program,
+) -> Bool {
+  (@first_fault is not none or earlier.first_fault is none) and every core: Core {
+    if earlier.running.has(core) and earlier.running.place_of(core) < place {
+      @has_obeyed_pause(earlier, code, core)
+        and @is_in_one_state(core, @running.has_kept(sweep, core))
+    } else {
+      @has_left_alone(earlier, core)
+        and not @running.has_kept(sweep, core)
+        and @network.is_waiting(core) == earlier.network.is_waiting(core)
+        and @results[core] == earlier.results[core]
+    }
+  }
+}
+
+// What Machine's claims say of a core, while a sweep has yet to put it back in `running`.
 spec fn Machine.is_in_one_state(self, core: Core, is_running: Bool) -> Bool {
   states = Int(is_running) + Int(@network.is_waiting(core)) + Int(@pauses.cores.has(core))
   states == 1 or (states == 0 and (@results[core] is not none or @first_fault is not none))
