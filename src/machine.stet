@@ -2,7 +2,7 @@
 // waiting for a reply runs one instruction.
 part proofs/machine
 
-import ./line_set { LineSet }
+import ./byte_set { ByteSet }
 import ./network { Cycles, Design, Network, Traffic }
 import ./pauses { Pauses }
 import ./processor { Fault, Processor }
@@ -191,7 +191,7 @@ fn Machine.ending(self, last_cycle: Cycles) -> Ending? {
 }
 
 // Returns the cores that a reply reached.
-inline fn Machine.move_network(edit self) -> LineSet {
+inline fn Machine.move_network(edit self) -> ByteSet {
   // A core whose wait ends is given its own reply, and the others are left alone.
   claim every core: Core {
     if (old @network).is_waiting(core) and not @network.is_waiting(core) {
@@ -240,7 +240,7 @@ inline fn Machine.move_network(edit self) -> LineSet {
 }
 
 // Returns the cores whose pause has ended.
-inline fn Machine.wake_cores(edit self) -> LineSet {
+inline fn Machine.wake_cores(edit self) -> ByteSet {
   proved require @pauses.all_wake_after(@network.now - 1)
   claim identical(self, Machine { ..old self, running: @running, pauses: @pauses })
   claim @pauses.wakes_at == old @pauses.wakes_at

@@ -8,7 +8,7 @@
 // can take a place that was freed in the same cycle.
 part proofs/network
 
-import ./line_set { LineSet }
+import ./byte_set { ByteSet }
 import ./queues { Capacity, Lengths, Row, Time }
 import ./requests { Asked, Memory, Phase, Request, Requests, Room }
 import ./serial { Turn }
@@ -52,7 +52,7 @@ type RowIndex = Int where 0 <= it <= max_layers
 
 // One direction's rows.
 type Rows = [Row; max_layers + 1]
-type LayerSets = [LineSet; max_layers]
+type LayerSets = [ByteSet; max_layers]
 
 fn empty_rows(queue_size: Capacity, first_row: RowIndex) -> Rows {
   claim are_within(result, queue_size)
@@ -66,7 +66,7 @@ fn empty_rows(queue_size: Capacity, first_row: RowIndex) -> Rows {
 }
 
 fn lower_inputs() -> LayerSets {
-  var inputs = [LineSet(); max_layers]
+  var inputs = [ByteSet(); max_layers]
   for layer in 0..max_layers {
     for line in 0..max_lines { inputs[layer].add(wiring.steer(u8(line), layer, 0)) }
   }
@@ -86,7 +86,7 @@ pub type Network {
   turns: [LayerSets; 2] = [lower_inputs(); 2],
   // In each layer, the inputs whose request found no way on. They aren't tried again until their
   // switch has a free place in a queue or for a split. In a jam, that's nearly all of them.
-  stalled: LayerSets = [LineSet(); max_layers],
+  stalled: LayerSets = [ByteSet(); max_layers],
   has_moved: Bool = false,  // whether any message has, in this cycle
   in_flight: Int = 0,
   sent_at: [Time; max_lines] = [0; max_lines],
@@ -220,7 +220,7 @@ pub fn Network.send(edit self, core: Core, request: Request) {
 }
 
 // Runs the next cycle, and returns the cores that a reply reached.
-pub fn Network.tick(edit self) -> LineSet {
+pub fn Network.tick(edit self) -> ByteSet {
   // A reply only reaches a core that's waiting for one, and nothing else ends its wait.
   claim every core: Core {
     if result.has(core) { (old self).is_waiting(core) }
@@ -239,7 +239,7 @@ pub fn Network.tick(edit self) -> LineSet {
 
   @now = @now.checked_add(1) else totals.too_large()
   @has_moved = false
-  if @is_idle() { return LineSet() }
+  if @is_idle() { return ByteSet() }
 
   answered = @deliver_replies()
   @move_replies()
@@ -306,7 +306,7 @@ pub fn Network.trip(self, core: Core) -> Trip {
   }
 }
 
-fn Network.deliver_replies(edit self) -> LineSet {
+fn Network.deliver_replies(edit self) -> ByteSet {
   claim every core: Core {
     if result.has(core) { (old self).is_waiting(core) }
   }

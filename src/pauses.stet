@@ -2,7 +2,7 @@
 //
 // They all go on within 65,536 cycles, so the low 16 bits of a cycle, its *slot*, tell their cycles
 // apart. The cores are filed by slot, so that ending one pause takes no look at the others.
-import ./line_set { LineSet }
+import ./byte_set { ByteSet }
 import ./processor { PauseLength }
 import ./queues { Time }
 import ./slot_set { Slot, SlotSet, offset_of, page_of, slot_count }
@@ -14,14 +14,14 @@ const no_time = Int.max_value()
 fn slot_of(cycle: Time) -> Slot { u16(cycle % slot_count) }
 
 pub type Pauses {
-  pub readonly cores: LineSet,
+  pub readonly cores: ByteSet,
   // the cycle of each core's next instruction
   pub readonly wakes_at: [Time; max_lines] = [0; max_lines],
   pub readonly next_wake: Time = no_time,  // the earliest of those
   used_slots: SlotSet = SlotSet(),
   // A slot's cores are in both its page's set and its offset's. A set for each slot would be 2 MB.
-  by_page: [LineSet; 256] = [LineSet(); 256],
-  by_offset: [LineSet; 256] = [LineSet(); 256],
+  by_page: [ByteSet; 256] = [ByteSet(); 256],
+  by_offset: [ByteSet; 256] = [ByteSet(); 256],
 }
   claim every core: Core {
     if @cores.has(core) {
@@ -51,7 +51,7 @@ pub spec fn Pauses.all_wake_after(self, cycle: Int) -> Bool {
 pub fn Pauses.new() -> Pauses {
   claim every core: Core { not result.cores.has(core) }
 
-  Pauses { cores: LineSet() }
+  Pauses { cores: ByteSet() }
 }
 
 // Pauses a core for `length` cycles after this one.
@@ -79,7 +79,7 @@ pub inline fn Pauses.is_due(self, now: Time) -> Bool {
 }
 
 // Ends the pauses that are over by this cycle, and returns their cores.
-pub inline fn Pauses.end(edit self, now: Time) -> LineSet {
+pub inline fn Pauses.end(edit self, now: Time) -> ByteSet {
   proved require @all_wake_after(now - 1)
   claim @wakes_at == old @wakes_at
   claim every core: Core {

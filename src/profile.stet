@@ -1,5 +1,5 @@
 // Counts where a run's cycles go, by instruction and by word. It only watches the machine.
-import ./line_set { LineSet }
+import ./byte_set { ByteSet }
 import ./network { Network, Trip }
 import ./processor { Processor }
 import ./queues { Time }
@@ -141,7 +141,7 @@ fn Profiler.count_run(edit self, core: Core, position: Size, now: Time) {
 
 // Counts the cycles that each of these cores spent waiting, after the one in which it sent its
 // request and before this one, in which the reply came.
-pub fn Profiler.count_replies(edit self, answered: LineSet, network: Network) {
+pub fn Profiler.count_replies(edit self, answered: ByteSet, network: Network) {
   proved require every core: Core {
     if answered.has(core) {
       core < @cores.size and @cores[core].counted == network.sent_in(core) < network.now
@@ -184,7 +184,7 @@ fn Profiler.count_reply(edit self, core: Core, trip: Trip, now: Time) {
 
 // Counts the cycles that each of these cores spent pausing, after the one in which it ran its pause
 // and up to `last`.
-pub fn Profiler.count_pauses(edit self, pausing: LineSet, last: Time) {
+pub fn Profiler.count_pauses(edit self, pausing: ByteSet, last: Time) {
   proved require every core: Core {
     if pausing.has(core) { core < @cores.size and @cores[core].counted <= last }
   }

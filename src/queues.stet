@@ -2,7 +2,7 @@
 //
 // A core's message is in at most one queue, so the queues are linked lists through one table with
 // a place for each core. That fixed table is enough for queues of any size.
-import ./line_set { LineSet }
+import ./byte_set { ByteSet }
 import ./totals
 import ./wiring { Core, Line, max_lines }
 
@@ -20,7 +20,7 @@ pub type Row {
   pub readonly capacity: Capacity,
   queues: [Queue; max_lines] = [Queue {}; max_lines],
   behind: [Core; max_lines] = [0; max_lines],
-  pub readonly occupied: LineSet = LineSet(),
+  pub readonly occupied: ByteSet = ByteSet(),
   pub readonly longest: u16 = 0,
   // For each queue, the times at which messages left minus the times at which they came. Once it's
   // empty, that's the sum of its lengths over all cycles, with no need to look at it in each.

@@ -32,7 +32,8 @@ data Split {
   link: ProofOnly<Link> = proof_only(Link { keeper: 0, depth: 0 }),
 }
 
-data Slot {
+// All that's known about a core's latest request.
+data Entry {
   phase: Phase = :idle,
   request: Request = Request { kind: :load, address: 0, operand: 0 },  // with its joiners added in
   reply: i32 = 0,
@@ -47,7 +48,7 @@ pub spec data Asked { request: Request, since: Int }
 
 pub type Requests {
   pub readonly room: Room,
-  slots: [Slot; max_lines],
+  entries: [Entry; max_lines],
   splits_held: [u16; switch_limit],
   memory: Box<Memory>,
   // Every request that has been served, in an order that needs no merging.
@@ -59,37 +60,37 @@ pub type Requests {
   claim serial.is_serial(@order)
   claim every address: u16 { @memory.value[address] == serial.word_after(@order, address) }
   claim @seats.size == max_lines and @asked.size == max_lines
-  claim is_seated(@slots, @asked, @seats, @order)
+  claim is_seated(@entries, @asked, @seats, @order)
   // No switch remembers more splits than it has room for.
   claim every held in @splits_held { held <= @room }
   // A switch's count is the number of requests that are really waiting in it.
   claim every switch: Switch {
-    @splits_held[switch] == @slots.count(slot => slot.waits_in(switch))
+    @splits_held[switch] == @entries.count(entry => entry.waits_in(switch))
   }
   // Each of those is in one keeper's stack, and the stacks hold nothing else.
-  claim every joiner: Core { is_stacked(@slots, joiner) }
-  claim every keeper: Core { has_whole_stack(@slots, keeper) }
+  claim every joiner: Core { is_stacked(@entries, joiner) }
+  claim every keeper: Core { has_whole_stack(@entries, keeper) }
   // Nothing rewrites the past, or gives a turn to a core that has no request in flight.
   claim every method { @follows(old self) }
 
 spec fn Requests.follows(self, earlier: Requests) -> Bool {
   earlier.order.is_prefix_of(@order)
-    and (every turn in @order[earlier.order.size..] { earlier.slots[turn.core].phase != :idle })
+    and (every turn in @order[earlier.order.size..] { earlier.entries[turn.core].phase != :idle })
     and every core: Core {
-      earlier.slots[core].phase == :idle or @asked[core] == earlier.asked[core]
+      earlier.entries[core].phase == :idle or @asked[core] == earlier.asked[core]
     }
 }
 
-pub spec fn Requests.phase(self, core: Core) -> Phase { @slots[core].phase }
+pub spec fn Requests.phase(self, core: Core) -> Phase { @entries[core].phase }
 
 // Where a merged request's split is remembered.
-pub spec fn Requests.link(self, joiner: Core) -> Link { @slots[joiner].split.link }
-pub spec fn Requests.switch_of(self, joiner: Core) -> Switch { @slots[joiner].split.switch }
+pub spec fn Requests.link(self, joiner: Core) -> Link { @entries[joiner].split.link }
+pub spec fn Requests.switch_of(self, joiner: Core) -> Switch { @entries[joiner].split.switch }
 
 pub fn Requests.new(room: Room) -> Requests {
   Requests {
     room,
-    slots: [Slot {}; max_lines],
+    entries: [Entry {}; max_lines],
     splits_held: [0; switch_limit],
     memory: Box.of([0; memory_words]),
     order: proof_only([]),
@@ -100,15 +101,15 @@ pub fn Requests.new(room: Room) -> Requests {
 
 pub fn Requests.into_memory(take self) -> Box<Memory> { take @memory }
 
-pub fn Requests.address(self, core: Core) -> u16 { @slots[core].request.address }
+pub fn Requests.address(self, core: Core) -> u16 { @entries[core].request.address }
 
 pub fn Requests.splits_in(self, switch: Switch) -> u16 { @splits_held[switch] }
 
 pub fn Requests.begin(edit self, core: Core, request: Request) {
-  require @slots[core].phase == :idle
+  require @entries[core].phase == :idle
   claim @asked == (old @asked).with_item_at(core, Asked { request, since: old @order.size })
 
-  @slots[core] = Slot {
+  @entries[core] = Entry {
     phase: :outbound,
     request,
     party: proof_only([Turn { core, request, reply: 0 }]),
@@ -120,19 +121,19 @@ pub fn Requests.begin(edit self, core: Core, request: Request) {
 
 // Whether this switch could merge this request, if it met a match.
 pub fn Requests.may_join(self, core: Core, switch: Switch) -> Bool {
-  @splits_held[switch] < @room and @slots[core].request.kind == :add
+  @splits_held[switch] < @room and @entries[core].request.kind == :add
 }
 
 pub fn Requests.is_addition_to(self, core: Core, address: u16) -> Bool {
-  @slots[core].request.kind == :add and @slots[core].request.address == address
+  @entries[core].request.kind == :add and @entries[core].request.address == address
 }
 
 // Merges the joiner into the keeper if that's allowed, and otherwise changes nothing.
 pub fn Requests.merge(edit self, keeper: Core, joiner: Core, switch: Switch) -> Bool {
-  require keeper != joiner, @slots[keeper].phase == :outbound, @slots[joiner].phase == :outbound
+  require keeper != joiner, @entries[keeper].phase == :outbound, @entries[joiner].phase == :outbound
 
-  spec first = (old @slots)[keeper].request
-  spec second = (old @slots)[joiner].request
+  spec first = (old @entries)[keeper].request
+  spec second = (old @entries)[joiner].request
   claim result
     == (first.kind == :add
       and second.kind == :add
@@ -147,52 +148,52 @@ pub fn Requests.merge(edit self, keeper: Core, joiner: Core, switch: Switch) -> 
   claim if result {
     @phase(joiner) == :merged
       and @switch_of(joiner) == switch
-      and @link(joiner) == Link { keeper, depth: (old @slots)[keeper].joiners.size }
+      and @link(joiner) == Link { keeper, depth: (old @entries)[keeper].joiners.size }
   }
 
   claim every core: Core {
     @address(core) == (old self).address(core)
       and (core == joiner
         or (@phase(core) == (old self).phase(core)
-          and @slots[core].split == (old @slots)[core].split))
+          and @entries[core].split == (old @entries)[core].split))
   }
 
-  kept = @slots[keeper].request
-  joining = @slots[joiner].request
+  kept = @entries[keeper].request
+  joining = @entries[joiner].request
   if not (@may_join(joiner, switch) and @is_addition_to(keeper, joining.address)) { return false }
 
-  proof serial.parties_join(kept, @slots[keeper].party, joining, @slots[joiner].party)
+  proof serial.parties_join(kept, @entries[keeper].party, joining, @entries[joiner].party)
   @seats = proof_only(
     reseated(@seats, joiner, Seat {
       leader: keeper,
-      at: @slots[keeper].party.size,
+      at: @entries[keeper].party.size,
       reply: kept.operand,
     })
   )
-  @slots[keeper].party =
-    proof_only(@slots[keeper].party + serial.raised(@slots[joiner].party, kept.operand))
+  @entries[keeper].party =
+    proof_only(@entries[keeper].party + serial.raised(@entries[joiner].party, kept.operand))
   @splits_held[switch] += 1
-  @slots[joiner].phase = :merged
-  @slots[joiner].split = Split {
+  @entries[joiner].phase = :merged
+  @entries[joiner].split = Split {
     switch,
     offset: kept.operand,
-    earlier_joiner: @slots[keeper].last_joiner,
-    link: proof_only(Link { keeper, depth: @slots[keeper].joiners.size }),
+    earlier_joiner: @entries[keeper].last_joiner,
+    link: proof_only(Link { keeper, depth: @entries[keeper].joiners.size }),
   }
 
-  @slots[keeper].joiners = proof_only(@slots[keeper].joiners + [joiner])
-  @slots[keeper].last_joiner = joiner
-  @slots[keeper].request.operand = kept.operand +% joining.operand
+  @entries[keeper].joiners = proof_only(@entries[keeper].joiners + [joiner])
+  @entries[keeper].last_joiner = joiner
+  @entries[keeper].request.operand = kept.operand +% joining.operand
   true
 }
 
 // Carries out a request. Whatever its kind, the reply is the word that was there before.
 pub fn Requests.serve(edit self, core: Core) {
-  require @slots[core].phase == :outbound
+  require @entries[core].phase == :outbound
 
-  spec request = (old @slots)[core].request
+  spec request = (old @entries)[core].request
   spec before = (old @memory.value)[request.address]
-  claim @slots[core].reply == before
+  claim @entries[core].reply == before
   claim if request.kind == :add {
     @memory.value[request.address] == i32.wrap(Int(before) + request.operand)
   }
@@ -204,52 +205,52 @@ pub fn Requests.serve(edit self, core: Core) {
     }
   }
 
-  edit slot = @slots[core]
-  edit word = @memory.value[slot.request.address]
-  proof serial.party_is_served(@order, slot.request, slot.party)
+  edit entry = @entries[core]
+  edit word = @memory.value[entry.request.address]
+  proof serial.party_is_served(@order, entry.request, entry.party)
   @seats = proof_only(reseated(@seats, core, Seat { leader: none, at: @order.size, reply: word }))
-  @order = proof_only(@order + serial.raised(slot.party, word))
-  slot.phase = :returning
-  slot.reply = word
-  match slot.request.kind {
+  @order = proof_only(@order + serial.raised(entry.party, word))
+  entry.phase = :returning
+  entry.reply = word
+  match entry.request.kind {
     :load => {}
-    :store => word = slot.request.operand
-    :add => word = word +% slot.request.operand
+    :store => word = entry.request.operand
+    :add => word = word +% entry.request.operand
   }
 }
 
 // Returns the next joiner that this switch has to split from the keeper's reply.
 pub fn Requests.next_split(self, keeper: Core, switch: Switch) -> Core? {
-  joiner = try @slots[keeper].last_joiner
-  if @slots[joiner].split.switch == switch { joiner } else { none }
+  joiner = try @entries[keeper].last_joiner
+  if @entries[joiner].split.switch == switch { joiner } else { none }
 }
 
 // Gives the keeper's last joiner a reply of its own, and frees its place in the switch.
 pub fn Requests.split(edit self, keeper: Core, joiner: Core) {
-  require @slots[keeper].phase == :returning, @slots[joiner].phase == :merged
-  require @slots[keeper].last_joiner == joiner
+  require @entries[keeper].phase == :returning, @entries[joiner].phase == :merged
+  require @entries[keeper].last_joiner == joiner
   claim never panics
 
-  split = @slots[joiner].split
+  split = @entries[joiner].split
   @splits_held[split.switch] -= 1
-  @slots[keeper].last_joiner = split.earlier_joiner
-  @slots[keeper].joiners = proof_only(@slots[keeper].joiners[..split.link.depth])
-  @slots[joiner].phase = :returning
-  @slots[joiner].reply = @slots[keeper].reply +% split.offset
+  @entries[keeper].last_joiner = split.earlier_joiner
+  @entries[keeper].joiners = proof_only(@entries[keeper].joiners[..split.link.depth])
+  @entries[joiner].phase = :returning
+  @entries[joiner].reply = @entries[keeper].reply +% split.offset
 }
 
 pub fn Requests.finish(edit self, core: Core) {
-  require @slots[core].phase == :returning, @slots[core].last_joiner is none
+  require @entries[core].phase == :returning, @entries[core].last_joiner is none
 
-  @slots[core].phase = :idle
+  @entries[core].phase = :idle
 }
 
 pub fn Requests.reply_to(self, core: Core) -> i32 {
   // It's the reply that the core's request has in the one-at-a-time order. Its turn there came
   // after it was sent, and it had no other.
-  claim if @slots[core].phase == :idle and @asked[core] is some(asked) {
+  claim if @entries[core].phase == :idle and @asked[core] is some(asked) {
     serial.is_only_turn(@order, asked.since, Turn { core, request: asked.request, reply: result })
   }
 
-  @slots[core].reply
+  @entries[core].reply
 }

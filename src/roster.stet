@@ -1,6 +1,6 @@
 // A set of cores, as a list in the order that they joined.
 //
-// When cores come and go out of step, this is much quicker to go through than a LineSet. Cores that
+// When cores come and go out of step, this is much quicker to go through than a ByteSet. Cores that
 // joined together stay together, so the host can predict which instruction is next.
 import ./wiring { Core, max_lines }
 

@@ -1,5 +1,5 @@
 // A set of 16-bit numbers, in which the next member can be found at once, however far off it is.
-import ./line_set { LineSet }
+import ./byte_set { ByteSet }
 
 // A slot's high byte is its page, and its low byte is its offset in that page.
 pub type Slot = u16
@@ -11,10 +11,10 @@ pub fn offset_of(slot: Slot) -> u8 { u8(slot % 256) }
 
 fn slot_at(page: u8, offset: u8) -> Slot { u16(page) * 256 + offset }
 
-pub type SlotSet { pages: [LineSet; 256], used_pages: LineSet }
+pub type SlotSet { pages: [ByteSet; 256], used_pages: ByteSet }
   claim every page: u8 { @used_pages.has(page) == not @pages[page].is_empty() }
 
-pub fn SlotSet.new() -> SlotSet { SlotSet { pages: [LineSet(); 256], used_pages: LineSet() } }
+pub fn SlotSet.new() -> SlotSet { SlotSet { pages: [ByteSet(); 256], used_pages: ByteSet() } }
 
 pub spec fn SlotSet.has(self, slot: Slot) -> Bool { @pages[page_of(slot)].has(offset_of(slot)) }
 

@@ -136,7 +136,7 @@ spec fn count_after(times: [Time], moment: Int) -> Int {
   times.count(time => time > moment)
 }
 
-spec fn Network.inputs(self, direction: Direction, layer: Layer) -> LineSet {
+spec fn Network.inputs(self, direction: Direction, layer: Layer) -> ByteSet {
   match direction {
     :to_memory => @to_memory[layer].occupied
     :to_cores => @to_cores[layer + 1].occupied
