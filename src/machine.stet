@@ -8,6 +8,7 @@ import ./pauses { Pauses }
 import ./processor { Fault, Processor }
 import ./profile { Profile, Profiler, tables_agree }
 import ./program { Program }
+import ./queues { no_time }
 import ./requests { Memory }
 import ./roster { Roster, Sweep }
 import ./totals
@@ -123,7 +124,8 @@ fn Machine.run(edit self, code: Program, max_cycles: Cycles?, edit profiler: Pro
     every core in 0..@network.design.cores { @results[core] is not none }
   }
 
-  // No core runs after the cycle limit.
+  // No core runs after the cycle limit. The second claim spells out README.md's number, and doesn't
+  // use cycle_limit, so that a slip in that constant can't change the claim too.
   claim before Machine.step_cores(machine, _) {
     if max_cycles is some(limit) { machine.network.now <= limit }
   }
@@ -174,12 +176,12 @@ fn Machine.drain(edit self, edit profiler: Profiler?) {
   claim @network.design == old @network.design
 
   while not @network.is_idle() {
-    decreases (@network.moves_left(), @network.banks_busy_in(@network.now + 1))
+    decreases (@network.moves_left(), @network.recent_bank_starts(@network.now + 1))
     invariant @is_watched_by(profiler)
 
     answered = @move_network()
     profiler?.count_replies(answered, @network)
-    @network.skip_still_cycles()
+    @network.skip_still_cycles(until: no_time)
   }
 }
 

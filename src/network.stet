@@ -9,7 +9,7 @@
 part proofs/network
 
 import ./byte_set { ByteSet }
-import ./queues { Capacity, Lengths, Row, Time }
+import ./queues { Capacity, Lengths, Row, Time, no_time }
 import ./requests { Asked, Memory, Phase, Request, Requests, Room }
 import ./serial { Turn }
 import ./totals
@@ -17,8 +17,8 @@ import ./wiring { Core, CoreCount, Layer, LayerCount, Line, Switch, max_layers, 
 
 pub type Cycles = Int where it >= 1
 
-// The end of a run may skip 256 of these waits at once, and 256 delays each include them. With this
-// limit, their total is far inside 64 bits.
+// A stopped run still waits for its banks, so their time needs a limit too. totals.stet says why
+// this one is enough.
 pub type MemoryCycles = Int where 1 <= it <= 1_000_000_000
 
 pub data Design {
@@ -157,8 +157,12 @@ pub spec fn Network.has_bank_at_work(self) -> Bool {
   any bank: Line { @is_at_work(bank, @now) }
 }
 
-// How many banks won't have finished what they've begun by this cycle.
-pub spec fn Network.banks_busy_in(self, cycle: Int) -> Int {
+// How many banks last started less than memory_cycles before this cycle, where one that has had no
+// request counts as starting in cycle 0. That includes every bank that's at work.
+//
+// This only serves to prove that waiting for banks comes to an end. Unlike is_at_work, it doesn't
+// look at the queues, so it falls as time passes, and only a bank's start can raise it.
+pub spec fn Network.recent_bank_starts(self, cycle: Int) -> Int {
   count_after(@bank_started_at, cycle - @design.memory_cycles)
 }
 
@@ -251,36 +255,36 @@ pub fn Network.tick(edit self) -> ByteSet {
 
 // After a cycle in which nothing moved, nothing will until a bank finishes or a core sends. This
 // goes straight to the cycle before the next bank finishes, or before `until` if that's sooner.
-pub fn Network.skip_still_cycles(edit self, until: Time? = none) {
+pub fn Network.skip_still_cycles(edit self, until: Time) {
+  // Something has to end the wait.
+  proved require until != no_time or @has_moved or @has_bank_at_work()
   claim identical(self, Network { ..old self, now: @now })
   claim @now == old @now or (not @has_moved and @now > old @now)
-  claim if until is some(end) { @now == old @now or @now < end }
+  claim @now == old @now or @now < until
 
   // It never skips a cycle in which a bank finishes, and it goes as far as it may.
   claim every bank: Line { @is_at_work(bank, @now) == @is_at_work(bank, old @now) }
   claim @has_moved
-    or @banks_busy_in(@now + 1) < @banks_busy_in(old @now)
-    or if until is some(end) { @now + 1 >= end } else { not (old self).has_bank_at_work() }
+    or @recent_bank_starts(@now + 1) < @recent_bank_starts(old @now)
+    or (until != no_time and @now + 1 >= until)
 
   if @has_moved { return }
   var next = until
   for bank in @to_cores[@layers].occupied.members() {
     decreases _rest.measure()
-    invariant next == until
-      or (next is some(first)
-        and @now < first < (until else first + 1)
-        and @bank_started_at.has(first - @design.memory_cycles))
+    invariant next <= until
+    invariant next == until or (@now < next and @bank_started_at.has(next - @design.memory_cycles))
     invariant every each: Line {
       if @is_at_work(each, @now) and not _rest.holds(each) {
-        next is some(first) and @is_at_work(each, first - 1)
+        @is_at_work(each, next - 1) and @bank_started_at[each] + @design.memory_cycles <= no_time
       }
     }
 
     finish = @bank_started_at[bank].checked_add(@design.memory_cycles) else totals.too_large()
-    if finish > @now { next = min(next else finish, finish) }
+    if finish > @now { next = min(next, finish) }
   }
 
-  if next is some(first) { @now = max(@now, first - 1) }
+  @now = max(@now, next - 1)
 }
 
 // The reply to a core's latest request, once it has come.

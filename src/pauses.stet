@@ -4,12 +4,10 @@
 // apart. The cores are filed by slot, so that ending one pause takes no look at the others.
 import ./byte_set { ByteSet }
 import ./processor { PauseLength }
-import ./queues { Time }
+import ./queues { Time, no_time }
 import ./slot_set { Slot, SlotSet, offset_of, page_of, slot_count }
 import ./totals
 import ./wiring { Core, max_lines }
-
-const no_time = Int.max_value()
 
 fn slot_of(cycle: Time) -> Slot { u16(cycle % slot_count) }
 

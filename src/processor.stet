@@ -41,7 +41,8 @@ pub fn Processor.receive(edit self, reply: i32) {
   @write(@reply_register, reply)
 }
 
-// The length of the pause that's next, if that's what is next and it's in range.
+// The length of the pause that's next, if that's what is next and it's in range. This spells
+// out the limit, and doesn't use longest_pause, so that a slip there can't change the claim too.
 pub spec fn Processor.next_pause(self, code: Program) -> Int? {
   Instruction { op, b, n, .. } = try code.instructions.get(@position)
   length = Int(@registers[b] +% n)

@@ -9,6 +9,9 @@ import ./wiring { Core, Line, max_lines }
 pub type Capacity = Int where 1 <= it <= max_lines
 pub type Time = Int where it >= 0  // in cycles
 
+// Stands for a cycle that never comes. It's later than any other, and quicker than an optional.
+pub const no_time = Int.max_value()
+
 data Queue {
   first: Core = 0,
   last: Core = 0,
