@@ -76,14 +76,13 @@ table Exit     | code: u8 {
 
 data Failure { exit: Exit, messages: List<Text> }
 
-// Each command passes on an io.Error for a file that it can't open or read.
+fn file_failure(exit: Exit, error: io.Error) -> Failure { Failure { exit, messages: ["{error}"] } }
+
 fn execute(command: Command) {
   match command {
     :run(file, options) => run(file.path(), options)
     :profile(file, options, shown) => profile(file.path(), options, shown.words)
     :assemble(file, options) => assemble(file.path(), options.out?.path())
-  } catch io.Error(e) {
-    fail Failure { exit: :bad_argument, messages: ["{e}"] }
   }
 }
 
@@ -107,9 +106,13 @@ fn print_report(text: Str, take problems: List<Text>) {
   if not problems.is_empty() { fail Failure { exit: :bad_program, messages: problems } }
 }
 
+fn read_input(file: Path?) -> List<u8> {
+  io.reader_or_stdin(file).read_all() catch e { fail file_failure(:bad_argument, e) }
+}
+
 // Every byte program has a 0 byte, in the halt or the jump that ends it.
 fn read_program(file: Path?) -> Listing {
-  bytes = io.reader_or_stdin(file).read_all()
+  bytes = read_input(file)
   if not bytes.has(0) {
     return assembler.assemble_listing(bytes.utf8_lossy()) catch e { fail bad_assembly(e) }
   }
@@ -128,36 +131,48 @@ fn bad_assembly(mistake: Mistake) -> Failure {
   Failure { exit: :bad_program, messages: ["line {mistake.line}: {mistake.message}"] }
 }
 
-fn assemble(file: Path?, out: Path?) {
-  if would_overwrite(out else "/dev/stdout", file) {
-    output = if out is none { "standard output" } else { "--out" }
-    fail Failure { exit: :bad_argument, messages: ["{output} is the source file"] }
-  }
+// An output is refused before the source is read, so that comes before any mistake in it.
+fn assemble(source: Path?, out: Path?) {
+  refuse_output(out, source)
+  text = read_input(source).utf8_lossy()
+  code = assembler.assemble(text) catch e { fail bad_assembly(e) }
 
-  refuse_text(out)
-  source = io.reader_or_stdin(file).read_all().utf8_lossy()
-  code = assembler.assemble(source) catch e { fail bad_assembly(e) }
-  refuse_text(out)  // It may have been written since, as by a `tee` that feeds standard input.
-  io.save_or_print(out, add => add(code.encode())) catch e {
-    fail Failure { exit: :output_lost, messages: ["{e}"] }
-  }
+  // Text may have been written since, as by a `tee` that feeds standard input.
+  if out is some(file) and is_ordinary_file(file) { refuse_text(file) }
+  io.save_or_print(out, add => add(code.encode())) catch e { fail file_failure(:output_lost, e) }
 }
 
-// Standard input may have been redirected from the output. A terminal can be both, and lose
-// nothing.
-fn would_overwrite(output: Path, source: Path?) -> Bool {
-  is_ordinary_file(output) and io.is_same_file(source else "/dev/stdin", output)
+// Refuses an output that's the source, and then an --out that holds text or might. Each of those is
+// a bad argument.
+fn refuse_output(out: Path?, source: Path?) {
+  output = out else "/dev/stdout"
+  if not is_ordinary_file(output) { return }  // A new file, a pipe or a terminal loses nothing.
+
+  // Standard input may have been redirected from the output.
+  is_source = io.is_same_file(source else "/dev/stdin", output) catch e {
+    fail file_failure(:bad_argument, e)
+  }
+
+  if is_source {
+    name = if out is none { "standard output" } else { "--out" }
+    fail Failure { exit: :bad_argument, messages: ["{name} is the source file"] }
+  }
+
+  if out is some(file) { refuse_text(file) }
 }
 
-fn refuse_text(out: Path?) {
-  if out is some(output) and is_ordinary_file(output) and holds_text(output) {
+// A path that can't be looked up can't be written either, so it fails as the save would.
+fn is_ordinary_file(output: Path) -> Bool {
+  existing = io.stat(output) catch e { fail file_failure(:output_lost, e) }
+  existing?.kind == :file
+}
+
+// A file that can't be read might hold text, so it's refused too, although it could be written.
+fn refuse_text(out: Path) {
+  is_text = holds_text(out) catch e { fail file_failure(:bad_argument, e) }
+  if is_text {
     fail Failure { exit: :bad_argument, messages: ["--out holds text, so it isn't replaced"] }
   }
-}
-
-fn is_ordinary_file(output: Path) -> Bool {
-  existing = io.stat(output) catch e { fail Failure { exit: :output_lost, messages: ["{e}"] } }
-  existing?.kind == :file
 }
 
 fn holds_text(file: Path) -> Bool {
