@@ -6,7 +6,7 @@
 // and may add one register. A constant can only use the names that are defined above it.
 must not panic
 
-import ./listing { Listing, SourceLine }
+import ./listing { Listing, SourceLine, blank }
 import ./program { Instruction, Op, Operand, Program, Register }
 
 // Lines count from 1.
@@ -18,19 +18,21 @@ data Problem { message: Text }
 type Names = Map<Text, Int>
 data Statement { line: Int, text: Str }
 
-pub fn assemble(source: Str) -> Program {
-  var names = Names()
-  statements = read_statements(split_lines(source), edit names)
-  parse_program(statements, names)
-}
+// This leaves out the lines, since copying them slows a long program.
+pub fn assemble(source: Str) -> Program { translate(source, keeps_lines: false).code }
 
 // Assembles the source, and keeps each instruction's line.
-pub fn assemble_listing(source: Str) -> Listing {
+pub fn assemble_listing(source: Str) -> Listing { translate(source, keeps_lines: true) }
+
+fn translate(source: Str, keeps_lines: Bool) -> Listing {
   var names = Names()
   lines = split_lines(source)
   statements = read_statements(lines, edit names)
+  code = parse_program(statements, names)
+  if not keeps_lines { return Listing { code } }
+
   Listing {
-    code: parse_program(statements, names),
+    code,
     lines: statements.map(each => SourceLine {
       number: each.line,
       text: without_comment(lines[each.line - 1]),
@@ -138,8 +140,6 @@ fn parse_instruction(text: Str, names: Names) -> Instruction {
 
   instruction
 }
-
-const blank = ascii_set(" \t")
 
 table placeholder(operand: Operand) -> Str {
   :d or :a or :b => "REGISTER"

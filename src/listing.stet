@@ -1,6 +1,9 @@
 // A program, with what the user wrote for each of its instructions.
 import ./program { Program }
 
+// What separates the words in a line of assembly.
+pub const blank = ascii_set(" \t")
+
 // A line of assembly that has an instruction. `text` is trimmed, and has no comment.
 pub data SourceLine { number: Int, text: Text }
 

@@ -1,7 +1,7 @@
 // Profiles a program with and without merging, and shows where each run's cycles went.
 import parallel
 import unicode { Align }
-import ./listing { Listing }
+import ./listing { Listing, blank }
 import ./machine
 import ./network { Cycles, Design }
 import ./profile { Cost, Profile, Tally }
@@ -73,8 +73,6 @@ fn instruction_table(profile: Profile, listing: Listing) -> Text {
   // The last column is text, and those that have no alignment go on the left.
   unicode.format_table(rows, [Align.left] + List.filled(3 + tally_headings.size, Align.right))
 }
-
-const blank = ascii_set(" \t")
 
 // Returns the first and the last cell of an instruction's row.
 fn describe_instruction(listing: Listing, position: Size) -> (Text, Text) {
