@@ -4,19 +4,8 @@ import ./plain_network { PlainNetwork }
 import ./profile { Cost, Tally }
 import ./program { Instruction, Op }
 import ./requests { Room, memory_words }
+import ./samples { Buffers, SomeCores, design_for, take_a_number }
 import ./wiring { CoreCount }
-
-fn design_for(cores: CoreCount, split_room: Room) -> Design {
-  Design { cores, queue_size: 4, split_room, memory_cycles: 2 }
-}
-
-fn take_a_number() -> Program {
-  Program([
-    Instruction { op: :set, d: 1, n: 1 },
-    Instruction { op: :fetch_and_add, d: 2, a: 1, n: 9 },
-    Instruction { op: :halt, b: 2 },
-  ])
-}
 
 test "every core gets a different number, with any count of cores" {
   for cores in 1..=max_lines {
@@ -73,8 +62,6 @@ test "the cycle limit stops a core that's pausing" {
   done = run(pause_for(5), design_for(1, 8), limit)
   expect done.ending == :out_of_cycles and done.cycles == limit and done.results == [none]
 }
-
-type SomeCores = Int where 1 <= it <= 20
 
 test "any program runs without a crash, and each request is served or merged" (
   drawn: List<Instruction>,
@@ -237,17 +224,9 @@ fn busy_program(seed: u32) -> Program {
   Program(instructions + [Instruction { op: :halt, b: 2 }])
 }
 
-type Small = Int where 1 <= it <= 3
-
-test "a whole run agrees with a plain one" (
-  cores: SomeCores,
-  queue_size: Small,
-  room: Small,
-  memory_cycles: Small,
-  seed: u32,
-) {
+test "a whole run agrees with a plain one" (cores: SomeCores, buffers: Buffers, seed: u32) {
   code = busy_program(seed)
-  design = Design { cores, queue_size, split_room: room - 1, memory_cycles }
+  design = buffers.design(cores)
   _ = check_run(code, design, 150)
 }
 
@@ -263,14 +242,13 @@ type SomeCycles = Int where 1 <= it <= 30
 // The plain machine skips no cycles.
 test "so does a run that's stopped while slow banks are at work" (
   cores: SomeCores,
-  queue_size: Small,
-  room: Small,
+  buffers: Buffers,
   memory_cycles: SomeCycles,
   max_cycles: SomeCycles,
   seed: u32,
 ) {
   code = busy_program(seed)
-  design = Design { cores, queue_size, split_room: room - 1, memory_cycles }
+  design = Design { ..buffers.design(cores), memory_cycles }
   _ = check_run(code, design, max_cycles)
 }
 
@@ -296,12 +274,11 @@ fn pausing_program(seed: u32) -> Program {
 
 test "so does a run with pauses, even if it's stopped during them" (
   cores: SomeCores,
-  room: Small,
-  memory_cycles: Small,
+  buffers: Buffers,
   max_cycles: SomeCycles,
   seed: u32,
 ) {
-  design = Design { cores, queue_size: 2, split_room: room - 1, memory_cycles }
+  design = buffers.design(cores)
   for limit in [Int(max_cycles), 150] { _ = check_run(pausing_program(seed), design, limit) }
 }
 
@@ -353,13 +330,12 @@ type ManyCycles = Int where 1 <= it <= 400
 
 test "a run in which the cores mostly wait agrees with a plain one, wherever it's stopped" (
   cores: SomeCores,
-  queue_size: Small,
-  room: Small,
+  buffers: Buffers,
   memory_cycles: SomeCycles,
   max_cycles: ManyCycles,
   seed: u32,
 ) {
-  design = Design { cores, queue_size, split_room: room - 1, memory_cycles }
+  design = Design { ..buffers.design(cores), memory_cycles }
   _ = check_run(pausing_program(seed), design, max_cycles)
 }
 
@@ -381,13 +357,12 @@ type SlowerCycles = Int where slow <= it <= 1_000_000_000
 // that emulated each cycle of any wait would never finish this test.
 test "making slow banks slower only stretches the waits" (
   cores: SomeCores,
-  queue_size: Small,
-  room: Small,
+  buffers: Buffers,
   memory_cycles: SlowerCycles,
   seed: u32,
 ) {
   code = without_loops(pausing_program(seed))
-  design = Design { cores, queue_size, split_room: room - 1, memory_cycles }
+  design = Design { ..buffers.design(cores), memory_cycles }
   first = run(code, Design { ..design, memory_cycles: slow }, none)
   second = run(code, Design { ..design, memory_cycles: slow + 1 }, none)
   profiled = profile(code, design, none)

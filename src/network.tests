@@ -1,12 +1,7 @@
 import random
 import ./plain_network { PlainNetwork }
 import ./requests { Kind }
-
-fn addition(address: u16, operand: i32) -> Request { Request { kind: :add, address, operand } }
-
-fn design_for(cores: CoreCount, split_room: Room) -> Design {
-  Design { cores, queue_size: 4, split_room, memory_cycles: 2 }
-}
+import ./samples { Buffers, SomeCores, addition, design_for }
 
 // Runs a cycle, and passes on each reply that reaches its core.
 fn Network.tick_with(edit self, deliver: fn(Core, i32)) {
@@ -41,7 +36,7 @@ test "256 additions that start together reach memory as one" {
   expect traffic.layers.map(layer => layer.merges) == [128, 64, 32, 16, 8, 4, 2, 1]
 }
 
-test "with no room for splits, they wait for the bank one by one" {
+test "with no room for splits, 256 additions wait for the bank one by one" {
   var network = Network(design_for(256, 0))
   replies = network.burst([addition(77, 1); 256])
   traffic = network.traffic()
@@ -209,14 +204,6 @@ fn exchange(
   History { exchanges, memory: plain.memory }
 }
 
-type Small = Int where 1 <= it <= 4
-type SmallRoom = Int where 0 <= it <= 3
-data Buffers { queue_size: Small, split_room: SmallRoom, memory_cycles: Small }
-
-fn Buffers.design(self, cores: CoreCount) -> Design {
-  Design { cores, queue_size: @queue_size, split_room: @split_room, memory_cycles: @memory_cycles }
-}
-
 // Words 0, 256 and 65,280 share a bank in every network.
 const addresses: List<u16> = [0, 0, 0, 0, 256, 65_280, 1, 6, 255]
 
@@ -281,7 +268,6 @@ test "the search refuses a stale load" {
 }
 
 type FewCores = Int where 1 <= it <= 6
-type SomeCores = Int where 1 <= it <= 40
 
 test "any mix of requests has a one-at-a-time order" (
   cores: FewCores,

@@ -1,4 +1,4 @@
-fn addition(address: u16, operand: i32) -> Request { Request { kind: :add, address, operand } }
+import ./samples { addition }
 
 fn in_flight(room: Room, sent: [Request]) -> Requests {
   var requests = Requests(room)
