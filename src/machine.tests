@@ -1,9 +1,8 @@
-import random
-import ./network { Trip }
-import ./plain_network { PlainNetwork }
+import ./drawn_programs { busy_program, pausing_program, without_loops }
+import ./plain_machine { plain_run }
 import ./profile { Cost, Tally }
-import ./program { Instruction, Op }
-import ./requests { Room, memory_words }
+import ./program { Instruction }
+import ./requests { Room }
 import ./samples { Buffers, SomeCores, design_for, take_a_number }
 import ./wiring { CoreCount }
 
@@ -77,88 +76,6 @@ test "any program runs without a crash, and each request is served or merged" (
   expect traffic.served + traffic.layers.sum(layer => layer.merges) == traffic.delays.count
 }
 
-// Runs the real cores on the plain network, and looks at every core in every cycle. Each of those
-// looks adds 1 to a row of the profile.
-fn plain_run(code: Program, design: Design, max_cycles: Int) -> ProfiledRun {
-  var network = PlainNetwork(design), processors = List.filled(design.cores, Processor())
-  var results = List<i32?>(), faults = List<CoreFault>()
-  var waiting = Map<Int, Size>()  // the instruction that each core is waiting at
-  var pause_left = List.filled(design.cores, 0)
-  var by_instruction = List.filled(code.instructions.size, Cost {}), idle_cycles = 0
-  var by_word = List.filled(memory_words, Tally {})
-  var cycles = 0, instructions = 0, has_stopped = false
-  results.grow_to(design.cores, none)
-  while not has_stopped or not waiting.is_empty() {
-    cycles += 1
-    for (core, reply) in network.tick() {
-      position = waiting.swap_remove(core) else panic("a reply that nobody asked for")
-      trip = network.trips.get(core) else panic("no request")
-      count_plainly(edit by_instruction[position].tally, trip)
-      count_plainly(edit by_word[trip.address], trip)
-      processors[core].receive(reply)
-    }
-
-    for core in 0..design.cores {
-      if waiting.get(core) is some(asked_at) {
-        by_instruction[asked_at].cycles += 1
-        continue
-      }
-
-      if has_stopped or results[core] is not none {
-        idle_cycles += 1
-        continue
-      }
-
-      if pause_left[core] > 0 {
-        pause_left[core] -= 1
-        by_instruction[processors[core].position - 1].cycles += 1
-        continue
-      }
-
-      position = copy processors[core].position
-      by_instruction[position].runs += 1
-      by_instruction[position].cycles += 1
-      instructions += 1
-      match processors[core].step(code, u8(core), design.cores) {
-        :ran => {}
-        :sent(request) => {
-          network.send(core, request)
-          waiting[core] = position
-        }
-        :paused(length) => pause_left[core] = length
-        :halted(result) => results[core] = result
-        :faulted(fault) =>
-          faults.push(CoreFault { core: u8(core), position: processors[core].position, fault })
-      }
-    }
-
-    has_stopped = cycles >= max_cycles or not faults.is_empty() or not results.has(none)
-  }
-
-  var memory: Box<Memory> = Box.of([0; memory_words])
-  for address, word in network.memory { memory.value[address] = word }
-  ending = if faults.first() is some(fault) {
-    Ending.faulted(fault)
-  } else if results.has(none) {
-    :out_of_cycles
-  } else {
-    :all_halted
-  }
-
-  ProfiledRun {
-    run: Run { ending, cycles, instructions, results, traffic: network.traffic(), memory },
-    profile: Profile { core_cycles: design.cores * cycles, by_instruction, idle_cycles, by_word },
-  }
-}
-
-fn count_plainly(edit tally: Tally, trip: Trip) {
-  tally.requests += 1
-  tally.cycles += trip.delay
-  if trip.has_merged { tally.merged += 1 }
-  tally.missed += trip.misses
-  if trip.delay > tally.longest_delay { tally.longest_delay = trip.delay }
-}
-
 // Checks a run against the plain one, both with a profile and without, and returns how it ended.
 fn check_run(code: Program, design: Design, max_cycles: Int) -> Ending {
   plain = plain_run(code, design, max_cycles)
@@ -185,43 +102,6 @@ fn check_totals(profiled: ProfiledRun, design: Design) {
   }
 
   expect by_instruction.sum(cost => cost.tally.missed) == used_words.sum(tally => tally.missed)
-}
-
-const busy_ops: List<Op> = [
-  :fetch_and_add,
-  :fetch_and_add,
-  :fetch_and_add,
-  :fetch_and_add,
-  :load,
-  :store,
-  :add,
-  :bit_and,
-  :remainder,
-  :jump_if_less,
-  :jump_if_equal,
-]
-
-// Generated instructions nearly all fault at once. These use a few words, and branch on the
-// replies.
-fn busy_program(seed: u32) -> Program {
-  var rng = random.new(seed), instructions: List<Instruction> = [Instruction { op: :core, d: 1 }]
-  size = 2 + rng.below(12)
-  while instructions.size < size {
-    op = busy_ops[rng.below(busy_ops.size)]
-    instructions.push(Instruction {
-      op,
-      d: u8(2 + rng.below(2)),
-      a: u8(rng.below(4)),
-      b: if rng.below(3) == 0 { u8(rng.below(4)) } else { 0 },
-      n: if op.operands.has(:target) {
-        i32(rng.below(size + 1))
-      } else {
-        [i32(0), 1, 1, 1, 257][rng.below(5)]
-      },
-    })
-  }
-
-  Program(instructions + [Instruction { op: :halt, b: 2 }])
 }
 
 test "a whole run agrees with a plain one" (cores: SomeCores, buffers: Buffers, seed: u32) {
@@ -256,20 +136,6 @@ test "so does a run on hundreds of cores" {
   (cores, queue_size, split_room) = each((256, 2, 1), (130, 256, 0))
   design = Design { cores, queue_size, split_room, memory_cycles: 2 }
   _ = check_run(busy_program(u32(each(0..3))), design, 60)
-}
-
-// Turns about a third of a busy program's instructions into pauses. Their lengths come from the
-// core's number or from a reply, so they overlap in many ways, and a few are out of range.
-fn pausing_program(seed: u32) -> Program {
-  var rng = random.new(~seed), instructions = copy busy_program(seed).instructions
-  for at in 1..instructions.size - 1 {
-    if rng.below(3) == 0 {
-      n = [i32(-1), 0, 0, 1, 2, 7, 30][rng.below(7)]
-      instructions[at] = Instruction { op: :pause, b: u8(rng.below(3)), n }
-    }
-  }
-
-  Program(instructions)
 }
 
 test "so does a run with pauses, even if it's stopped during them" (
@@ -337,16 +203,6 @@ test "a run in which the cores mostly wait agrees with a plain one, wherever it'
 ) {
   design = Design { ..buffers.design(cores), memory_cycles }
   _ = check_run(pausing_program(seed), design, max_cycles)
-}
-
-// Every jump goes forward, so the program ends by itself.
-fn without_loops(code: Program) -> Program {
-  var instructions = copy code.instructions
-  for at, each in code.instructions {
-    if each.op.operands.has(:target) { instructions[at].n = max(each.n, i32(at + 1)) }
-  }
-
-  Program(instructions)
 }
 
 const slow = 10_000_000  // far longer than all else that a generated program does
