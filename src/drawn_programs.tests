@@ -2,6 +2,15 @@
 import random
 import ./program { Instruction, Op, Program }
 
+pub type Style = busy | pausing
+
+pub fn Style.program(self, seed: u32) -> Program {
+  match self {
+    :busy => busy_program(seed)
+    :pausing => pausing_program(seed)
+  }
+}
+
 const busy_ops: List<Op> = [
   :fetch_and_add,
   :fetch_and_add,

@@ -1,10 +1,12 @@
-import ./drawn_programs { busy_program, pausing_program, without_loops }
+import ./drawn_programs { Style, busy_program, pausing_program, without_loops }
 import ./plain_machine { plain_run }
 import ./profile { Cost, Tally }
 import ./program { Instruction }
 import ./requests { Room }
 import ./samples { Buffers, SomeCores, design_for, take_a_number }
 import ./wiring { CoreCount }
+
+// How a run ends
 
 test "every core gets a different number, with any count of cores" {
   for cores in 1..=max_lines {
@@ -44,6 +46,37 @@ test "a fault stops cores that would never halt, and the lowest core's is report
   expect done.traffic.delays.count == 2
 }
 
+// Core 1 runs on while core 0 pauses, so it's ahead of it in the list of running cores.
+test "the lowest core's fault is reported, whichever began to run first" {
+  code = Program([
+    Instruction { op: :core, d: 1 },
+    Instruction { op: :jump_if_equal, a: 1, n: 3 },
+    Instruction { op: :jump, n: 4 },
+    Instruction { op: :pause },
+    Instruction { op: :divide },
+    Instruction { op: :halt },
+  ])
+
+  expect check_run(code, design_for(2, 8), 10)
+    == :faulted(CoreFault { core: 0, position: 4, fault: :divided_by_zero })
+}
+
+test "any program runs without a crash, and each request is served or merged" (
+  drawn: List<Instruction>,
+  cores: SomeCores,
+  split_room: Room,
+) {
+  var instructions = drawn + [Instruction { op: :jump }]
+  for edit each in instructions {
+    if each.op.operands.has(:target) { each.n = each.n.floor_mod(i32(drawn.size + 1)) }
+  }
+
+  traffic = run(Program(instructions), design_for(cores, split_room), 300).traffic
+  expect traffic.served + traffic.layers.sum(layer => layer.merges) == traffic.delays.count
+}
+
+// Pauses
+
 fn pause_for(cycles: i32) -> Program {
   Program([Instruction { op: :pause, n: cycles }, Instruction { op: :halt, n: 7 }])
 }
@@ -62,111 +95,6 @@ test "the cycle limit stops a core that's pausing" {
   expect done.ending == :out_of_cycles and done.cycles == limit and done.results == [none]
 }
 
-test "any program runs without a crash, and each request is served or merged" (
-  drawn: List<Instruction>,
-  cores: SomeCores,
-  split_room: Room,
-) {
-  var instructions = drawn + [Instruction { op: :jump }]
-  for edit each in instructions {
-    if each.op.operands.has(:target) { each.n = each.n.floor_mod(i32(drawn.size + 1)) }
-  }
-
-  traffic = run(Program(instructions), design_for(cores, split_room), 300).traffic
-  expect traffic.served + traffic.layers.sum(layer => layer.merges) == traffic.delays.count
-}
-
-// Checks a run against the plain one, both with a profile and without, and returns how it ended.
-fn check_run(code: Program, design: Design, max_cycles: Int) -> Ending {
-  plain = plain_run(code, design, max_cycles)
-  profiled = profile(code, design, max_cycles)
-  expect run(code, design, max_cycles) == plain.run
-  expect profiled == plain
-  check_totals(profiled, design)
-  plain.run.ending
-}
-
-// Checks that both of a profile's tables add up to the figures in the run's summary.
-fn check_totals(profiled: ProfiledRun, design: Design) {
-  Profile { by_instruction, idle_cycles, by_word, .. } = profiled.profile
-  Run { cycles, instructions, traffic, .. } = profiled.run
-  expect by_instruction.sum(cost => cost.cycles) + idle_cycles == design.cores * cycles
-  expect by_instruction.sum(cost => cost.runs) == instructions
-
-  used_words = by_word.filter(tally => tally != Tally {})
-  for tallies in [by_instruction.map(cost => cost.tally), used_words] {
-    expect tallies.sum(tally => tally.requests) == traffic.delays.count
-    expect tallies.sum(tally => tally.cycles) == traffic.delays.total
-    expect tallies.sum(tally => tally.merged) == traffic.layers.sum(layer => layer.merges)
-    expect (tallies.map(tally => tally.longest_delay).max() else 0) == traffic.delays.longest
-  }
-
-  expect by_instruction.sum(cost => cost.tally.missed) == used_words.sum(tally => tally.missed)
-}
-
-test "a whole run agrees with a plain one" (cores: SomeCores, buffers: Buffers, seed: u32) {
-  code = busy_program(seed)
-  design = buffers.design(cores)
-  _ = check_run(code, design, 150)
-}
-
-test "so do runs that halt, fault and reach the cycle limit" {
-  design = Design { cores: 11, queue_size: 2, split_room: 2, memory_cycles: 2 }
-  endings = List.filled_by(40, seed => check_run(busy_program(u32(seed)), design, 150))
-  expect endings.has(:all_halted) and endings.has(:out_of_cycles)
-  expect endings.any(ending => ending is :faulted(_))
-}
-
-type SomeCycles = Int where 1 <= it <= 30
-
-// The plain machine skips no cycles.
-test "so does a run that's stopped while slow banks are at work" (
-  cores: SomeCores,
-  buffers: Buffers,
-  memory_cycles: SomeCycles,
-  max_cycles: SomeCycles,
-  seed: u32,
-) {
-  code = busy_program(seed)
-  design = Design { ..buffers.design(cores), memory_cycles }
-  _ = check_run(code, design, max_cycles)
-}
-
-test "so does a run on hundreds of cores" {
-  (cores, queue_size, split_room) = each((256, 2, 1), (130, 256, 0))
-  design = Design { cores, queue_size, split_room, memory_cycles: 2 }
-  _ = check_run(busy_program(u32(each(0..3))), design, 60)
-}
-
-test "so does a run with pauses, even if it's stopped during them" (
-  cores: SomeCores,
-  buffers: Buffers,
-  max_cycles: SomeCycles,
-  seed: u32,
-) {
-  design = buffers.design(cores)
-  for limit in [Int(max_cycles), 150] { _ = check_run(pausing_program(seed), design, limit) }
-}
-
-test "so do runs with pauses that halt, fault and reach the cycle limit" {
-  design = Design { cores: 11, queue_size: 2, split_room: 2, memory_cycles: 2 }
-  endings = List.filled_by(40, seed => check_run(pausing_program(u32(seed)), design, 150))
-  expect endings.has(:all_halted) and endings.has(:out_of_cycles)
-  expect endings.any(ending => ending is :faulted(CoreFault { fault: :bad_pause(_), .. }))
-}
-
-test "so does a run in which hundreds of cores wake at different times" {
-  code = Program([
-    Instruction { op: :core, d: 1 },
-    Instruction { op: :remainder, d: 2, a: 1, n: 37 },
-    Instruction { op: :pause, b: 2 },
-    Instruction { op: :fetch_and_add, d: 2, a: 1 },
-    Instruction { op: :jump, n: 1 },
-  ])
-
-  expect check_run(code, design_for(256, 8), 30) == :out_of_cycles
-}
-
 // Core 1 begins its pause in cycle 3, as core 0 sends a load that's answered in cycle 8.
 test "a pause that's cut short has its cycles up to the stop, and the rest are idle" {
   code = Program([
@@ -182,58 +110,6 @@ test "a pause that's cut short has its cycles up to the stop, and the rest are i
   profiled = profile(code, design_for(2, 8), limit)
   expect profiled.run.cycles == cycles and profiled.profile.idle_cycles == idle
   expect profiled.profile.by_instruction[2] == Cost { runs: 1, cycles: pausing }
-}
-
-// The plain machine would take too long over these.
-test "a profile adds up when a stopped run skips billions of cycles" (seed: u32, cores: SomeCores) {
-  design = Design { cores, queue_size: 2, split_room: 1, memory_cycles: 1_000_000_000 }
-  profiled = profile(busy_program(seed), design, 20)
-  expect profiled.run == run(busy_program(seed), design, 20)
-  check_totals(profiled, design)
-}
-
-type ManyCycles = Int where 1 <= it <= 400
-
-test "a run in which the cores mostly wait agrees with a plain one, wherever it's stopped" (
-  cores: SomeCores,
-  buffers: Buffers,
-  memory_cycles: SomeCycles,
-  max_cycles: ManyCycles,
-  seed: u32,
-) {
-  design = Design { ..buffers.design(cores), memory_cycles }
-  _ = check_run(pausing_program(seed), design, max_cycles)
-}
-
-const slow = 10_000_000  // far longer than all else that a generated program does
-
-type SlowerCycles = Int where slow <= it <= 1_000_000_000
-
-// Things then happen in the same order, so each total grows in step with the banks' time. A machine
-// that emulated each cycle of any wait would never finish this test.
-test "making slow banks slower only stretches the waits" (
-  cores: SomeCores,
-  buffers: Buffers,
-  memory_cycles: SlowerCycles,
-  seed: u32,
-) {
-  code = without_loops(pausing_program(seed))
-  design = Design { ..buffers.design(cores), memory_cycles }
-  first = run(code, Design { ..design, memory_cycles: slow }, none)
-  second = run(code, Design { ..design, memory_cycles: slow + 1 }, none)
-  profiled = profile(code, design, none)
-  expect profiled.run == run(code, design, none)
-  expect Run { ..profiled.run, cycles: first.cycles, traffic: first.traffic } == first
-  check_totals(profiled, design)
-  for at, total in time_totals(first) {
-    growth = time_totals(second)[at] - total
-    expect time_totals(profiled.run)[at] == total + growth * (memory_cycles - slow)
-  }
-}
-
-fn time_totals(done: Run) -> List<Int> {
-  [done.cycles, done.traffic.delays.total, done.traffic.delays.longest]
-    + done.traffic.layers.flat_map(layer => [layer.to_memory.total, layer.to_cores.total])
 }
 
 // A core's pause is `stride` longer than that of the core before it, modulo 65,536.
@@ -266,17 +142,127 @@ test "long pauses take their own cycles, however they overlap" (
   expect profiled.profile.idle_cycles == cores * profiled.run.cycles - halts_in.sum()
 }
 
-// Core 1 runs on while core 0 pauses, so it's ahead of it in the list of running cores.
-test "the lowest core's fault is reported, whichever began to run first" {
+// Against the plain machine
+
+// Checks a run against the plain one, both with a profile and without, and returns how it ended.
+fn check_run(code: Program, design: Design, max_cycles: Int) -> Ending {
+  plain = plain_run(code, design, max_cycles)
+  profiled = profile(code, design, max_cycles)
+  expect run(code, design, max_cycles) == plain.run
+  expect profiled == plain
+  check_totals(profiled, design)
+  plain.run.ending
+}
+
+// Checks that both of a profile's tables add up to the figures in the run's summary.
+fn check_totals(profiled: ProfiledRun, design: Design) {
+  Profile { by_instruction, idle_cycles, by_word, .. } = profiled.profile
+  Run { cycles, instructions, traffic, .. } = profiled.run
+  expect by_instruction.sum(cost => cost.cycles) + idle_cycles == design.cores * cycles
+  expect by_instruction.sum(cost => cost.runs) == instructions
+
+  used_words = by_word.filter(tally => tally != Tally {})
+  for tallies in [by_instruction.map(cost => cost.tally), used_words] {
+    expect tallies.sum(tally => tally.requests) == traffic.delays.count
+    expect tallies.sum(tally => tally.cycles) == traffic.delays.total
+    expect tallies.sum(tally => tally.merged) == traffic.layers.sum(layer => layer.merges)
+    expect (tallies.map(tally => tally.longest_delay).max() else 0) == traffic.delays.longest
+  }
+
+  expect by_instruction.sum(cost => cost.tally.missed) == used_words.sum(tally => tally.missed)
+}
+
+type SomeCycles = Int where 1 <= it <= 30
+type ManyCycles = Int where 1 <= it <= 400
+
+// With slow banks the cores mostly wait, so the real machine skips many cycles. An early limit
+// stops a run while banks are at work and cores are pausing.
+test "a drawn run agrees with a plain one, however slow its banks are and wherever it's stopped" (
+  cores: SomeCores,
+  buffers: Buffers,
+  slow_cycles: SomeCycles,
+  early_limit: SomeCycles,
+  any_limit: ManyCycles,
+  seed: u32,
+) {
+  style = each(Style.all)
+  quick_banks = buffers.design(cores)
+  slow_banks = Design { ..quick_banks, memory_cycles: slow_cycles }
+
+  // A test as slow as this is given few inputs, so it makes several programs from each.
+  for offset in 0..5 {
+    code = style.program(seed +% u32(offset))
+    _ = check_run(code, quick_banks, early_limit)
+    _ = check_run(code, quick_banks, 150)
+    _ = check_run(code, slow_banks, early_limit)
+    _ = check_run(code, slow_banks, any_limit)
+  }
+}
+
+test "runs that halt, fault and reach the cycle limit each agree with a plain one" {
+  style = each(Style.all)
+  design = Design { cores: 11, queue_size: 2, split_room: 2, memory_cycles: 2 }
+  endings = List.filled_by(40, seed => check_run(style.program(u32(seed)), design, 150))
+  expect endings.has(:all_halted) and endings.has(:out_of_cycles)
+  expect endings.any(ending => {
+    ending is :faulted(at) and (style == :busy or at.fault is :bad_pause(_))
+  })
+}
+
+test "a run on hundreds of cores agrees with a plain one" {
+  (cores, queue_size, split_room) = each((256, 2, 1), (130, 256, 0))
+  design = Design { cores, queue_size, split_room, memory_cycles: 2 }
+  _ = check_run(busy_program(u32(each(0..3))), design, 60)
+}
+
+test "a run in which hundreds of cores wake at different times agrees with a plain one" {
   code = Program([
     Instruction { op: :core, d: 1 },
-    Instruction { op: :jump_if_equal, a: 1, n: 3 },
-    Instruction { op: :jump, n: 4 },
-    Instruction { op: :pause },
-    Instruction { op: :divide },
-    Instruction { op: :halt },
+    Instruction { op: :remainder, d: 2, a: 1, n: 37 },
+    Instruction { op: :pause, b: 2 },
+    Instruction { op: :fetch_and_add, d: 2, a: 1 },
+    Instruction { op: :jump, n: 1 },
   ])
 
-  expect check_run(code, design_for(2, 8), 10)
-    == :faulted(CoreFault { core: 0, position: 4, fault: :divided_by_zero })
+  expect check_run(code, design_for(256, 8), 30) == :out_of_cycles
+}
+
+// Banks that are too slow for the plain machine
+
+test "a profile adds up when a stopped run skips billions of cycles" (seed: u32, cores: SomeCores) {
+  design = Design { cores, queue_size: 2, split_room: 1, memory_cycles: 1_000_000_000 }
+  profiled = profile(busy_program(seed), design, 20)
+  expect profiled.run == run(busy_program(seed), design, 20)
+  check_totals(profiled, design)
+}
+
+const slow = 10_000_000  // far longer than all else that a generated program does
+
+type SlowerCycles = Int where slow <= it <= 1_000_000_000
+
+// Things then happen in the same order, so each total grows in step with the banks' time. A machine
+// that emulated each cycle of any wait would never finish this test.
+test "making slow banks slower only stretches the waits" (
+  cores: SomeCores,
+  buffers: Buffers,
+  memory_cycles: SlowerCycles,
+  seed: u32,
+) {
+  code = without_loops(pausing_program(seed))
+  design = Design { ..buffers.design(cores), memory_cycles }
+  first = run(code, Design { ..design, memory_cycles: slow }, none)
+  second = run(code, Design { ..design, memory_cycles: slow + 1 }, none)
+  profiled = profile(code, design, none)
+  expect profiled.run == run(code, design, none)
+  expect Run { ..profiled.run, cycles: first.cycles, traffic: first.traffic } == first
+  check_totals(profiled, design)
+  for at, total in time_totals(first) {
+    growth = time_totals(second)[at] - total
+    expect time_totals(profiled.run)[at] == total + growth * (memory_cycles - slow)
+  }
+}
+
+fn time_totals(done: Run) -> List<Int> {
+  [done.cycles, done.traffic.delays.total, done.traffic.delays.longest]
+    + done.traffic.layers.flat_map(layer => [layer.to_memory.total, layer.to_cores.total])
 }
