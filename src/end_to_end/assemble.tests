@@ -10,6 +10,67 @@ const holds_text_refusal = CommandResult {
 
 const halt_7: List<u8> = [0, 0, 0, 0, 7, 0, 0, 0]
 
+test "assemble gives each instruction its bytes" with scenarios {
+  source = """
+    base = 0x10
+    slot = base - 2
+    top:  set r1, slot
+          core r2
+          cores r3
+          add r4, r1, r2+1
+          sub r5, r1, 2
+          mul r6, r1, r3
+          div r7, r1, 3
+          rem r8, r1, 4
+          and r9, r1, 5
+          or r10, r1, 6
+          xor r11, r1, 7
+          shl r12, r1, 8
+          shr r13, r1, 9
+          jeq r1, r2, end
+          jne r2, r3, top
+          jlt r3, r4, end
+          jge r4, r5, end
+          load r14, [base+r2]
+          store [r2+0x101], r14
+          faa r15, [slot], r1
+          jump top
+    end:
+          halt r15+1
+
+    """
+
+  expected: List<u8> = [
+    1, 1, 0, 0, 14, 0, 0, 0,
+    2, 2, 0, 0, 0, 0, 0, 0,
+    3, 3, 0, 0, 0, 0, 0, 0,
+    4, 4, 1, 2, 1, 0, 0, 0,
+    5, 5, 1, 0, 2, 0, 0, 0,
+    6, 6, 1, 3, 0, 0, 0, 0,
+    7, 7, 1, 0, 3, 0, 0, 0,
+    8, 8, 1, 0, 4, 0, 0, 0,
+    9, 9, 1, 0, 5, 0, 0, 0,
+    10, 10, 1, 0, 6, 0, 0, 0,
+    11, 11, 1, 0, 7, 0, 0, 0,
+    12, 12, 1, 0, 8, 0, 0, 0,
+    13, 13, 1, 0, 9, 0, 0, 0,
+    15, 0, 1, 2, 21, 0, 0, 0,
+    16, 0, 2, 3, 0, 0, 0, 0,
+    17, 0, 3, 4, 21, 0, 0, 0,
+    18, 0, 4, 5, 21, 0, 0, 0,
+    19, 14, 0, 2, 16, 0, 0, 0,
+    20, 0, 14, 2, 1, 1, 0, 0,
+    21, 15, 1, 0, 14, 0, 0, 0,
+    14, 0, 0, 0, 0, 0, 0, 0,
+    0, 0, 0, 15, 1, 0, 0, 0,
+  ]
+
+  in_scene(() => {
+    result = run_command("assemble -", input: source)
+    expect result.exit_code == 0 and result.stdout.bytes == expected
+  })
+}
+
 test "assemble saves the bytes, and leaves files alone if it can't" with scenarios {
   in_scene(() => {
     write_file("a.asm", "set r1, 1\nfaa r2, [9], r1\nhalt r2\n")

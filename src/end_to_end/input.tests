@@ -73,6 +73,21 @@ test "a damaged byte program and a missing file are refused" with scenarios {
   })
 }
 
+test "a byte program is refused if a field that's unused isn't 0" with scenarios {
+  bytes: List<u8> = [
+    1, 1, 0, 0, 1, 0, 0, 0,
+    2, 1, 0, 0, 5, 0, 0, 0,
+    0, 0, 0, 0, 0, 0, 0, 0,
+  ]
+
+  in_scene(() => {
+    expect run_command("run -", input: bytes) == CommandResult {
+      exit_code: 1,
+      stderr: "combnet: not a byte program: instruction 1: a field that it doesn't use isn't 0\n",
+    }
+  })
+}
+
 test "the whole profile of lines that end with a lone CR, CR LF and LF" with scenarios {
   source = "set r1, 1 ; one\radd r1, r1, 1\r\n\r; two\radd r1, r1, 40\nhalt r1\r"
   design = "1 core, 1 layer, queues of 4, room for 8 splits, 2 cycles at a bank"

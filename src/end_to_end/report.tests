@@ -1,6 +1,6 @@
 // What `run` prints for a program that finishes.
 import server/scenarios { CommandResult, run_command, start_command, write_file }
-import ../main { in_scene }
+import ../main { in_scene, twice }
 import ../program { Instruction, Program }
 import ../samples { take_a_number }
 
@@ -47,6 +47,140 @@ test "the whole report for four cores" with scenarios {
   in_scene(() => {
     write_file("in", take_a_number().encode())
     expect run_command("run in -n 4 --queue-size 2") == CommandResult { stdout: four_cores_report }
+  })
+}
+
+test "the whole report of arithmetic at its edges" with scenarios {
+  source = """
+    ; Arithmetic at its edges, with one word for each answer.
+    set r1, 0x7fffffff
+    add r2, r1, 1
+    store [0], r2
+    div r3, r2, -1
+    store [1], r3
+    set r4, -7
+    div r3, r4, 2
+    store [2], r3
+    rem r3, r4, 2
+    store [3], r3
+    shr r3, r4, 33
+    store [4], r3
+    shl r3, r4, 34
+    store [5], r3
+    xor r3, r4, 0xffffffff
+    store [6], r3
+    mul r3, r1, r1
+    or r3, r3, 8
+    store [65535], r3
+    set r0, 5
+    halt r0
+
+    """
+
+  design = "1 core, 1 layer, queues of 4, room for 8 splits, 2 cycles at a bank"
+  each_run = """
+    core 0:  0
+
+    words 0-7:          -2147483648  -2147483648  -3  -1  -4  -28  6  0
+    words 65528-65535:            0            0   0   0   0    0  0  9
+
+                     most  to memory:                     to cores:
+    layer  merges  splits  mean queue  busiest  longest  mean queue  busiest  longest
+    0           0       0        0.08     0.08        1        0.08     0.15        1
+
+    """
+
+  summary = """
+    == Summary ==
+                        merging  no merging
+    cycles                   53          53
+    instructions             21          21
+    requests                  8           8
+      merged                  0           0
+      served by memory        8           8
+    shortest delay            5           5
+    mean delay             5.00        5.00
+    longest delay             5           5
+
+    Speedup from merging: 1.00
+
+    """
+
+  in_scene(() => {
+    write_file("p.asm", source)
+    expect run_command("run p.asm -n 1 --max-cycles 99999999999999999999")
+      == CommandResult { stdout: "{twice(design, each_run)}\n{summary}" }
+  })
+}
+
+test "the whole report of a barrier that was assembled over an older program" with scenarios {
+  source = """
+    ; The cores meet once. Core c arrives 3c cycles after core 0.
+          core r3
+          mul r3, r3, 3
+          pause r3
+          set r1, 1
+          cores r2
+          faa r5, [0], r1
+    wait: faa r4, [0], r0
+          jlt r4, r2, wait
+          halt r5
+
+    """
+
+  expected = """
+    9 cores, 4 layers, queues of 1, room for 1 split, 2 cycles at a bank
+
+    == With merging ==
+    cores 0-7:  0  1  2  3  4  5  6  7
+    core 8:     8
+
+    words 0-7:  9  0  0  0  0  0  0  0
+
+                     most  to memory:                     to cores:
+    layer  merges  splits  mean queue  busiest  longest  mean queue  busiest  longest
+    0           0       0        0.03     0.13        1        0.03     0.07        1
+    1           0       0        0.03     0.24        1        0.03     0.13        1
+    2           0       0        0.03     0.44        1        0.03     0.24        1
+    3           8       1        0.03     0.51        1        0.03     0.38        1
+
+    == Without merging ==
+    cores 0-7:  0  1  2  3  4  5  6  8
+    core 8:     7
+
+    words 0-7:  9  0  0  0  0  0  0  0
+
+                     most  to memory:                     to cores:
+    layer  merges  splits  mean queue  busiest  longest  mean queue  busiest  longest
+    0           0       0        0.03     0.13        1        0.02     0.05        1
+    1           0       0        0.06     0.44        1        0.02     0.10        1
+    2           0       0        0.04     0.59        1        0.02     0.19        1
+    3           0       0        0.04     0.62        1        0.02     0.32        1
+
+    == Summary ==
+                        merging  no merging
+    cycles                   55          63
+    instructions             91          89
+    requests                 23          22
+      merged                  8           0
+      served by memory       15          22
+    shortest delay           11          11
+    mean delay            11.96       14.55
+    longest delay            14          20
+
+    Speedup from merging: 1.15
+
+    """
+
+  in_scene(() => {
+    write_file("p.asm", source)
+    write_file("p.bin", [0, 0, 0, 0, 9, 0, 0, 0])
+    expect run_command("assemble p.asm -o p.bin") == CommandResult {}
+    expect run_command("assemble p.asm -o ./p.asm")
+      == CommandResult { exit_code: 2, stderr: "combnet: --out is the source file\n" }
+    expect scenarios.read_file("p.asm") == source
+    expect run_command("run p.bin -n 9 --queue-size 1 --split-room 1")
+      == CommandResult { stdout: expected }
   })
 }
 

@@ -1,6 +1,6 @@
 // Runs that are stopped by a fault or the cycle limit.
 import server/scenarios { CommandResult, run_command, write_file }
-import ../main { check_profile, in_scene }
+import ../main { check_profile, in_scene, twice }
 import ../program { Instruction, Program }
 import ../samples { take_a_number }
 
@@ -27,6 +27,60 @@ test "with assembly text, a fault names its line" with scenarios {
     why = "core 0 at line 4 divided by 0"
     expect result.exit_code == 1 and result.stdout.count("==\nStopped: {why}\n") == 2
     expect result.stderr == "combnet: with merging, {why}\ncombnet: without merging, {why}\n"
+  })
+}
+
+test "the whole report of two faults in one cycle, which names the lower core" with scenarios {
+  source = """
+    ; Cores 1 and 2 divide by 0 in one cycle. Core 1 has paused, and core 2 hasn't.
+           core r1
+           set r2, 1
+           jeq r1, r0, wait
+           jeq r1, r2, rest
+           jump bad
+    rest:  pause 0
+    bad:   rem r3, r1, r0
+    wait:  load r4, [3]
+           jump wait
+
+    """
+
+  design = "3 cores, 2 layers, queues of 4, room for 8 splits, 2 cycles at a bank"
+  each_run = """
+    Stopped: core 1 at line 8 divided by 0
+    cores 0-2:  -  -  -
+
+    every word is 0
+
+                     most  to memory:                     to cores:
+    layer  merges  splits  mean queue  busiest  longest  mean queue  busiest  longest
+    0           0       0        0.02     0.09        1        0.02     0.09        1
+    1           0       0        0.02     0.09        1        0.02     0.09        1
+
+    """
+
+  summary = """
+    == Summary ==
+                        merging  no merging
+    cycles                   11          11
+    instructions             16          16
+    requests                  1           1
+      merged                  0           0
+      served by memory        1           1
+    shortest delay            7           7
+    mean delay             7.00        7.00
+    longest delay             7           7
+
+    """
+
+  why = "core 1 at line 8 divided by 0"
+  in_scene(() => {
+    write_file("p.asm", source)
+    expect run_command("run p.asm -n 3") == CommandResult {
+      exit_code: 1,
+      stdout: "{twice(design, each_run)}\n{summary}",
+      stderr: "combnet: with merging, {why}\ncombnet: without merging, {why}\n",
+    }
   })
 }
 
@@ -89,6 +143,61 @@ test "a run that doesn't finish is still reported, but has no speedup" with scen
       == "combnet: without merging, some cores hadn't halted at the cycle limit\n"
     expect result.stdout.contains("Stopped: some cores") and not result.stdout.contains("Speedup")
     expect result.stdout.contains("cores 0-3:  0  -  -  -\n")
+  })
+}
+
+test "the whole report of a limit that only the run without merging reaches" with scenarios {
+  source = """
+    set r1, 2
+    faa r2, [5], r1
+    halt r2+100
+
+    """
+
+  expected = """
+    4 cores, 2 layers, queues of 4, room for 8 splits, 2 cycles at a bank
+
+    == With merging ==
+    cores 0-3:  100  102  104  106
+
+    words 0-7:  0  0  0  0  0  8  0  0
+
+                     most  to memory:                     to cores:
+    layer  merges  splits  mean queue  busiest  longest  mean queue  busiest  longest
+    0           2       1        0.06     0.11        1        0.11     0.11        1
+    1           1       1        0.03     0.11        1        0.06     0.11        1
+
+    == Without merging ==
+    Stopped: some cores hadn't halted at the cycle limit
+    cores 0-3:  100  -  102  -
+
+    words 0-7:  0  0  0  0  0  8  0  0
+
+                     most  to memory:                     to cores:
+    layer  merges  splits  mean queue  busiest  longest  mean queue  busiest  longest
+    0           0       0        0.10     0.20        2        0.07     0.07        1
+    1           0       0        0.23     0.93        3        0.07     0.13        1
+
+    == Summary ==
+                        merging  no merging
+    cycles                    9          15
+    instructions             12          10
+    requests                  4           4
+      merged                  3           0
+      served by memory        1           4
+    shortest delay            7           7
+    mean delay             7.00       10.00
+    longest delay             7          13
+
+    """
+
+  in_scene(() => {
+    write_file("p.asm", source)
+    expect run_command("run p.asm -n 4 --max-cycles 11") == CommandResult {
+      exit_code: 1,
+      stdout: expected,
+      stderr: "combnet: without merging, some cores hadn't halted at the cycle limit\n",
+    }
   })
 }
 
