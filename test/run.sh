@@ -1,42 +1,26 @@
 #!/bin/sh
-# Tests the output and exit codes of the built program, $PROGRAM. It runs in an empty folder.
-set -eu
-
-# Runs a command, saves what it prints in the files out and err, and checks its exit code.
-expect_exit() {
-  expected_code=$1
-  shift
-  code=0
-  "$@" > out 2> err || code=$?
-  if [ "$code" != "$expected_code" ]; then
-    echo "$*: expected exit code $expected_code, but got $code: $(cat err)"
-    exit 1
-  fi
-}
-
-expect_text() {
-  grep -qF -- "$2" "$1" || { echo "expected '$2' in $1, but got: $(cat "$1")"; exit 1; }
-}
+# Checks the built program's exit codes, and how it treats real files, links, pipes and devices.
+. "$(dirname "$0")/helpers.sh"
 
 # set r1, 1; faa r2, [9], r1; halt r2
 printf '\1\1\0\0\1\0\0\0\25\2\1\0\11\0\0\0\0\0\0\2\0\0\0\0' > in
-expect_exit 0 "$PROGRAM" run in --cores 256
-expect_text out 'words 8-15:  0  256  0'
-expect_text out 'Speedup from merging: 25.29'
+expect_exit 0 combnet run in --cores 256
+expect_matches 2 out 'words 8-15:  0  256  0'
+expect_matches 1 out 'Speedup from merging: 25\.29'
 
-expect_exit 2 "$PROGRAM" run missing
-expect_text err 'no such file or folder'
+expect_exit 2 combnet run missing
+expect_matches 1 err 'no such file or folder'
 
-expect_exit 0 "$PROGRAM" --help
-expect_text out usage
+expect_exit 0 combnet --help
+expect_matches 1 out usage
 
 # However the source is given, and whichever name the output has for it, it's left alone. So is any
 # other text that --out names, and a byte program is replaced.
-by_name() { from=$1; shift; "$PROGRAM" assemble "$from" "$@"; }
-redirected() { from=$1; shift; "$PROGRAM" assemble - "$@" < "$from"; }
-open_to_write_too() { from=$1; shift; "$PROGRAM" assemble - "$@" <> "$from"; }
-as_a_device() { from=$1; shift; "$PROGRAM" assemble /dev/stdin "$@" < "$from"; }
-piped() { from=$1; shift; cat "$from" | "$PROGRAM" assemble - "$@"; }
+by_name() { from=$1; shift; combnet assemble "$from" "$@"; }
+redirected() { from=$1; shift; combnet assemble - "$@" < "$from"; }
+open_to_write_too() { from=$1; shift; combnet assemble - "$@" <> "$from"; }
+as_a_device() { from=$1; shift; combnet assemble /dev/stdin "$@" < "$from"; }
+piped() { from=$1; shift; cat "$from" | combnet assemble - "$@"; }
 
 appended_to() { to=$1; shift; "$@" >> "$to"; }
 written_over() { to=$1; shift; "$@" 1<> "$to"; }
@@ -46,7 +30,7 @@ expect_refusal() {
   message=$1
   shift
   expect_exit 2 "$@"
-  expect_text err "$message"
+  expect_matches 1 err "$message"
   [ ! -s out ]
   for file in source hard_link soft_link twin twin_link; do echo 'halt 7' | cmp - $file; done
 }
@@ -95,8 +79,8 @@ expect_bytes from_pipe
 # Whatever is wrong with a path, the exit code says whether it was the input or the output.
 ln -s loop loop
 for bad in loop . missing/file source/file "$(printf '%0300d' 0)"; do
-  expect_exit 2 "$PROGRAM" run $bad
-  expect_exit 2 "$PROGRAM" profile $bad
+  expect_exit 2 combnet run $bad
+  expect_exit 2 combnet profile $bad
   expect_exit 2 by_name $bad -o bytes
   expect_exit 3 by_name source -o $bad
   expect_exit 3 redirected source -o $bad

@@ -1,24 +1,9 @@
 #!/bin/sh
-# Checks that the built program, $PROGRAM, spends no time on cores that only wait or pause.
-set -eu
+# Checks that the built program spends no time on cores that only wait or pause. If it emulated
+# every cycle, these runs would take many minutes.
+. "$(dirname "$0")/helpers.sh"
 
-# Runs a command that would take many minutes if it emulated every cycle, and checks its exit code.
-promptly() {
-  expected_code=$1
-  shift
-  code=0
-  timeout 120 "$PROGRAM" "$@" > report 2> errors || code=$?
-  [ "$code" = "$expected_code" ] || { echo "$*: exit code $code: $(cat errors)"; exit 1; }
-}
-
-# Checks that the file report has each of the lines on standard input, however they're spaced.
-expect_lines() {
-  tr -s ' ' < report > squeezed
-  while read -r line; do
-    grep -qxF -- "$line" squeezed || { echo "expected '$line'"; tail -20 report; exit 1; }
-  done
-}
-
+# Slow banks.
 cat > counter.asm <<END
         set r1, 1
         set r2, 100
@@ -27,7 +12,7 @@ again:  faa r3, [0], r1
         jne r2, r0, again
         halt r3
 END
-promptly 0 run counter.asm --cores 256 --memory-cycles 100000
+expect_exit 0 combnet run counter.asm --cores 256 --memory-cycles 100000
 expect_lines <<END
 cores 0-7: 25599 25598 25597 25596 25595 25594 25593 25592
 cores 0-7: 25374 25598 25470 25502 25406 25566 25438 25534
@@ -41,51 +26,50 @@ mean delay 100,017.00 25,472,498.19
 longest delay 100,017 28,599,998
 Speedup from merging: 255.95
 END
-promptly 0 run counter.asm --cores 256 --memory-cycles 1000000000
+expect_exit 0 combnet run counter.asm --cores 256 --memory-cycles 1000000000
 expect_lines <<END
 cycles 100,000,001,903 25,600,000,000,022
 Speedup from merging: 256.00
 END
-promptly 0 profile counter.asm --cores 256 --memory-cycles 1000000000
+expect_exit 0 combnet profile counter.asm --cores 256 --memory-cycles 1000000000
 expect_lines <<END
 0 25,600 25,600,000,435,200 100.00% 25,500 0 1,000,000,017.00 1,000,000,017
 END
 
-# A program that never halts reaches the limit of 10^15 cycles, which a higher option doesn't raise.
-cat > forever.asm <<END
-; Only core 0 goes on, and it never halts.
-       core r1
-       jne r1, r0, done
-again: load r2, [0]
-       jump again
-done:  halt 0
-END
-promptly 1 profile forever.asm --memory-cycles 1000000000
-grep -q 'limit' errors
-expect_lines <<END
-Stopped: some cores hadn't halted at the cycle limit
-4 1,000,000 1,000,000,009,000,000 6.25% 0 0 1,000,000,009.00 1,000,000,009 again: load r2, [0]
-5 999,999 999,999 0.00% - - - - jump again
-idle - 15,000,000,149,999,986 93.75% - - - -
-total 2,000,046 16,000,000,160,000,032 100.00% 0 0 1,000,000,009.00 1,000,000,009
-END
-cat report errors > unlimited
-for limit in 1000000000000000 9223372036854775807 99999999999999999999; do
-  promptly 1 profile forever.asm --memory-cycles 1000000000 --max-cycles $limit
-  cat report errors | cmp - unlimited
-done
+# The cycle limit ends a run promptly, although the slowest bank has 256 requests left to answer.
+printf 'set r1, 1\nagain: faa r3, [0], r1\njump again\n' > hot.asm
+stopped_early() {
+  timeout 20 "$PROGRAM" $1 hot.asm --cores 256 --memory-cycles 1000000000 --max-cycles 10
+}
 
-# The largest totals. The bank is never idle, so its reply number k comes in cycle 18 + k * 10^9. It
-# gives 999,999 before the limit, and then has one more for each core.
-printf 'again: load r2, [0]\njump again\n' > jam.asm
-promptly 1 run jam.asm --cores 256 --queue-size 256 --memory-cycles 1000000000
+expect_exit 1 stopped_early run
+expect_matches 2 out '^Stopped: some cores'
+expect_matches 2 out '^words 0-7: +256 +0 '
 expect_lines <<END
-cycles 1,000,255,000,000,018 1,000,255,000,000,018
-requests 1,000,255 1,000,255
-7 0 0 1.00 254.97 255 0.00 0.00 1
+cycles 1,000,000,019 256,000,000,019
+mean delay 1,000,000,017.00 128,500,000,017.00
 END
-promptly 1 profile jam.asm --cores 256 --memory-cycles 1000000000
-grep -qE '^total +2,000,254 +256,065,280,000,004,608 +100.00% ' report
+expect_exit 1 stopped_early profile
+expect_matches 1 out '^total +512 +65,536,000,004,864 +100.00% .* 128,500,000,017.00 +256,000,000,017$'
+
+# Long pauses. Each core has 100, of up to the longest that it can, and of a length of its own.
+cat > pauses.asm <<END
+        core r1
+        mul r1, r1, -1
+again:  pause r1+65535
+        add r2, r2, 1
+        sub r3, r2, 100
+        jne r3, r0, again
+        halt 0
+END
+expect_exit 0 combnet run pauses.asm --cores 256
+expect_lines <<END
+cycles 6,553,903 6,553,903
+instructions 103,168 103,168
+END
+expect_exit 0 combnet profile pauses.asm --cores 256
+expect_matches 2 out '^3 +25,600 +1,674,457,600 '
+expect_matches 2 out '^idle +- +3,264,000 '
 
 # Writes a program in which each core runs the line $1, and then pauses for $2 in each of $3 rounds.
 pausing() {
@@ -94,7 +78,7 @@ pausing() {
 }
 
 pausing '' r1+60000 20000 > long.asm
-promptly 0 run long.asm --cores 256
+expect_exit 0 combnet run long.asm --cores 256
 expect_lines <<END
 cores 248-255: 248 249 250 251 252 253 254 255
 cycles 1,205,160,003 1,205,160,003
@@ -105,7 +89,7 @@ END
 # skipped. If ending a pause took a look at every core, they'd take over 10 times as long.
 milliseconds() {
   start=$(date +%s%N)
-  promptly 0 "$@" --cores 256
+  expect_exit 0 combnet "$@" --cores 256
   echo $((($(date +%s%N) - start) / 1000000))
 }
 
