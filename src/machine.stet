@@ -153,6 +153,8 @@ fn Machine.run(edit self, code: Program, max_cycles: Cycles?, edit profiler: Pro
 
     @step_cores(code)
     if @ending(last_cycle) is some(ending) {
+      prove @is_watched_by(profiler)  // This makes the proof quicker and steadier.
+
       // A pause that's cut short is counted up to here. After that, its core is idle.
       profiler?.count_pauses(@pauses.cores, last: @network.now)
       @drain(edit profiler)
